@@ -1,0 +1,20 @@
+# Notes
+
+## Open questions about the spec
+- **Should a long wait count for anything?** The spec ranks plans only by parties served and then by
+  time to the pickups. So while cabs are short, a far-off party is passed over for nearer ones that
+  called later, for as long as those keep coming. The program follows the spec, and uses the length
+  of a wait only to break ties.
+- **Does a rider in a wheelchair also take a seat?** Taken as no. Seats and wheelchair spaces are
+  counted separately, and neither stands in for the other.
+- **When does a shift end?** The spec gives no end, so the replay goes on until everyone whom some
+  cab can carry has been served.
+
+## Rules that must always hold
+1. Nobody is sent a cab that lacks the seats or wheelchair spaces they need.
+2. Each tick serves as many of the waiting parties as any plan could.
+3. No plan that serves as many gets the cabs to their pickups in less total time.
+4. A cab carries one party at a time, and sets out again from where it dropped the last one off.
+5. No party is sent two cabs, or is sent one before it has called.
+6. Nobody is forgotten: a party waits until it's served, unless no cab in the fleet can carry it.
+7. The same files always give the same assignments.
