@@ -4,13 +4,12 @@
 // Serving a party earns a reward, less the cost of its cab. The reward is so large that one more
 // party outweighs any costs, so the plan that earns the most is the one that we want. Parties join
 // one at a time, and each sets off the cheapest chain of swaps that makes room for it.
+import ./certificate { Prices, reward_for }
 import ./plans { Cost, Costs, Pair }
 
-// Every party and cab has a price, which is never negative. The two prices of an allowed pair add
-// up to at least what that pair would earn, and to exactly that if the pair is in the plan. The
-// amount by which they exceed it is the pair's slack. Whatever isn't in the plan has a price of 0.
-pub data Prices { reward: Int, parties: List<Int>, cabs: List<Int> }
-
+// The prices are as certificate.stet describes. The amount by which a pair's two prices exceed what
+// it would earn is its slack. A pair that's in the plan has no slack, and whatever isn't in the
+// plan has a price of 0.
 type Search {
   prices: Prices,
   cab_of: List<Size?>,    // by party
@@ -35,7 +34,7 @@ pub fn search(costs: Costs) -> (List<Pair>, Prices) {
   party_count = costs.rows.size
   var state = Search {
     prices: Prices {
-      reward: (Int(Cost.max_value()) + 1) * (min(party_count, costs.cab_count) + 1),
+      reward: reward_for(min(party_count, costs.cab_count)),
       parties: List.filled(party_count, 0),
       cabs: List.filled(costs.cab_count, 0),
     },

@@ -1,4 +1,5 @@
 import random
+import ./plans
 
 // How good a plan is. The least is the best: it has the fewest left waiting, then the least cost,
 // and then leaves the latest parties waiting.
@@ -24,7 +25,7 @@ fn best_rank(costs: Costs, plan: List<Pair> = [], party: Size = 0) -> Rank {
 }
 
 fn expect_best(costs: Costs) {
-  (plan, _) = search(costs)
+  plan = plans.best_plan(costs)
   expect Set.of(plan.map(pair => pair.party)).size == plan.size
   expect Set.of(plan.map(pair => pair.cab)).size == plan.size
   expect rank_of(costs, plan) == best_rank(costs)

@@ -1,5 +1,7 @@
 // One tick's problem, with the places and seats boiled down to a table of costs, and what it means
 // to solve it.
+import ./certificate
+import ./hungarian
 
 pub type Cost = u32
 
@@ -9,3 +11,41 @@ pub data Costs { cab_count: Size, rows: List<List<Cost?>> }
   where every row in rows { row.size == cab_count }
 
 pub data Pair { party: Size, cab: Size }
+
+pub spec fn cost_of(costs: Costs, pair: Pair) -> Cost? {
+  try (try costs.rows.get(pair.party)).get(pair.cab)
+}
+
+pub spec fn total_cost(costs: Costs, plan: [Pair]) -> Int {
+  plan.sum(pair => Int(cost_of(costs, pair) else 0))
+}
+
+// No party and no cab is in two pairs.
+pub spec fn is_one_to_one(plan: [Pair]) -> Bool {
+  every i in 0..plan.size {
+    every j in 0..i {
+      plan[i].party != plan[j].party and plan[i].cab != plan[j].cab
+    }
+  }
+}
+
+pub spec fn is_plan(costs: Costs, plan: [Pair]) -> Bool {
+  is_one_to_one(plan) and every pair in plan { cost_of(costs, pair) is not none }
+}
+
+// `plan` serves more parties than `other`, or as many at no more cost.
+pub spec fn is_as_good(costs: Costs, plan: [Pair], other: [Pair]) -> Bool {
+  plan.size > other.size
+    or (plan.size == other.size and total_cost(costs, plan) <= total_cost(costs, other))
+}
+
+pub fn best_plan(costs: Costs) -> List<Pair> {
+  claim is_plan(costs, result)
+  claim every other: List<Pair> {
+    if is_plan(costs, other) { is_as_good(costs, result, other) }
+  }
+
+  (plan, prices) = hungarian.search(costs)
+  if not certificate.shows_best(costs, plan, prices) { panic("the search missed the best plan") }
+  plan
+}

@@ -1,0 +1,156 @@
+// Checks that a plan is the best, however it was found, in one pass over the table.
+//
+// Suppose that serving a party earns a reward, less the cost of its cab. Give every party and cab a
+// price, so that no pair earns more than its two prices. Then no plan earns more than all the
+// prices together, and a plan that earns exactly that can't be beaten. If the reward is large
+// enough, earning the most means serving the most parties, and then costing the least.
+import ./plans { Cost, Costs, Pair, cost_of, is_as_good, is_one_to_one, is_plan, total_cost }
+
+pub data Prices { reward: Int, parties: List<Int>, cabs: List<Int> }
+
+// The reward at which one party outweighs the costs of a plan with one more pair than this.
+pub fn reward_for(pair_count: Size) -> Int { (Int(Cost.max_value()) + 1) * (pair_count + 1) }
+
+pub fn shows_best(costs: Costs, plan: [Pair], prices: Prices) -> Bool {
+  claim if result { is_plan(costs, plan) }
+  claim if result {
+    every other: List<Pair> {
+      if is_plan(costs, other) { is_as_good(costs, plan, other) }
+    }
+  }
+
+  cost = checked_cost(costs, plan) else return false
+  if prices.reward < reward_for(plan.size) or not covers_every_pair(costs, prices) { return false }
+  earnings = i128(prices.reward) * plan.size - cost
+  if earnings != total(prices.parties) + total(prices.cabs) { return false }
+
+  prove every other: List<Pair> {
+    if is_plan(costs, other) { is_as_good(costs, plan, other) }
+  } by {
+    earns_at_most_the_prices(costs, other, prices.reward, prices.parties, prices.cabs)
+    earning_more_is_better(costs, plan, other, prices.reward)
+  }
+
+  true
+}
+
+// Returns the plan's cost, or none if it has a forbidden pair, or has a party or a cab twice.
+fn checked_cost(costs: Costs, plan: [Pair]) -> Int? {
+  claim if result is some(cost) { is_plan(costs, plan) and cost == total_cost(costs, plan) }
+
+  var is_served = List.filled(costs.rows.size, false), is_sent = List.filled(costs.cab_count, false)
+  var cost = 0
+  for at, pair in plan {
+    invariant is_plan(costs, plan[..at]) and cost == total_cost(costs, plan[..at])
+    invariant is_served.size == costs.rows.size and is_sent.size == costs.cab_count
+    invariant every done in plan[..at] { is_served[done.party] and is_sent[done.cab] }
+
+    row = try costs.rows.get(pair.party)
+    cost += try (try row.get(pair.cab))
+    if is_served[pair.party] or is_sent[pair.cab] { return none }
+    is_served[pair.party] = true
+    is_sent[pair.cab] = true
+  }
+
+  cost
+}
+
+// No price is negative, and no allowed pair earns more than its two prices.
+spec fn covers(costs: Costs, reward: Int, parties: [Int], cabs: [Int]) -> Bool {
+  parties.size == costs.rows.size
+    and cabs.size == costs.cab_count
+    and (every price in parties { price >= 0 })
+    and (every price in cabs { price >= 0 })
+    and every party, row in costs.rows {
+      every cab, allowed in row {
+        if allowed is some(cost) { reward - cost <= parties[party] + cabs[cab] }
+      }
+    }
+}
+
+fn covers_every_pair(costs: Costs, prices: Prices) -> Bool {
+  claim if result { covers(costs, prices.reward, prices.parties, prices.cabs) }
+
+  if prices.parties.size != costs.rows.size or prices.cabs.size != costs.cab_count { return false }
+  if prices.parties.any(price => price < 0) or prices.cabs.any(price => price < 0) { return false }
+  for party, row in costs.rows {
+    for cab, allowed in row {
+      cost = allowed else continue
+      if prices.reward - cost > prices.parties[party] + prices.cabs[cab] { return false }
+    }
+  }
+
+  true
+}
+
+fn total(prices: [Int]) -> i128 {
+  claim result == prices.sum()
+
+  prices.sum(price => i128(price))
+}
+
+proof fn earns_at_most_the_prices(
+  costs: Costs,
+  plan: [Pair],
+  reward: Int,
+  parties: [Int],
+  cabs: [Int],
+) {
+  require is_plan(costs, plan), covers(costs, reward, parties, cabs)
+  claim reward * plan.size - total_cost(costs, plan) <= parties.sum() + cabs.sum()
+
+  pairs_cover_earnings(costs, plan, reward, parties, cabs)
+  each_price_counts_once(plan, parties, cabs)
+}
+
+spec fn price_of(pair: Pair, parties: [Int], cabs: [Int]) -> Int {
+  (parties.get(pair.party) else 0) + (cabs.get(pair.cab) else 0)
+}
+
+proof fn pairs_cover_earnings(
+  costs: Costs,
+  plan: [Pair],
+  reward: Int,
+  parties: [Int],
+  cabs: [Int],
+) {
+  require covers(costs, reward, parties, cabs)
+  require every pair in plan { cost_of(costs, pair) is not none }
+  claim reward * plan.size - total_cost(costs, plan)
+    <= plan.sum(pair => price_of(pair, parties, cabs))
+
+  if plan.size > 0 {
+    pairs_cover_earnings(costs, plan[..plan.size - 1], reward, parties, cabs)
+  }
+}
+
+// The induction takes off the last pair, and sets its prices to 0, which no other pair notices.
+proof fn each_price_counts_once(plan: [Pair], parties: [Int], cabs: [Int]) {
+  require is_one_to_one(plan)
+  require every pair in plan { pair.party < parties.size and pair.cab < cabs.size }
+  require every price in parties { price >= 0 }, every price in cabs { price >= 0 }
+  claim plan.sum(pair => price_of(pair, parties, cabs)) <= parties.sum() + cabs.sum()
+  decreases plan.size
+
+  if plan.last() is some(last) {
+    rest = plan[..plan.size - 1]
+    other_parties = parties.with_item_at(last.party, 0)
+    other_cabs = cabs.with_item_at(last.cab, 0)
+    each_price_counts_once(rest, other_parties, other_cabs)
+    sum_same(
+      rest,
+      pair => price_of(pair, parties, cabs),
+      pair => price_of(pair, other_parties, other_cabs),
+    )
+  }
+}
+
+proof fn earning_more_is_better(costs: Costs, plan: [Pair], other: [Pair], reward: Int) {
+  require reward >= (Cost.max_value() + 1) * (plan.size + 1)
+  require reward * other.size - total_cost(costs, other)
+    <= reward * plan.size - total_cost(costs, plan)
+  claim is_as_good(costs, plan, other)
+
+  prove total_cost(costs, plan) >= 0
+  prove total_cost(costs, other) <= Cost.max_value() * other.size
+}
