@@ -1,0 +1,36 @@
+// What the dispatcher supplies: places, travel times, cabs and requests.
+
+// A travel time, or a call's time since the midnight before the shift.
+pub type Seconds = u32
+
+// A position in `Shift.places`.
+pub type Place = Size
+
+pub data Cab { name: Text, start: Place, seats: Size, wheelchairs: Size }
+
+pub data Party {
+  name: Text,
+  called: Seconds,
+  pickup: Place,
+  destination: Place,
+  seats: Size,
+  wheelchairs: Size,
+}
+
+// `travel[from][to]` is the time to drive from one place to another.
+pub data Shift {
+  places: List<Text>,
+  travel: List<List<Seconds>>,
+  cabs: List<Cab>,
+  parties: List<Party>,
+}
+  where travel.size == places.size and every row in travel { row.size == places.size },
+    every cab in cabs { cab.start < places.size },
+    every party in parties {
+      party.pickup < places.size and party.destination < places.size
+    },
+    every i in 1..parties.size { parties[i - 1].called <= parties[i].called }
+
+pub fn Cab.can_carry(self, party: Party) -> Bool {
+  @seats >= party.seats and @wheelchairs >= party.wheelchairs
+}
