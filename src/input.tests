@@ -1,0 +1,71 @@
+import ./sheet { Mistake }
+
+const travel = "from,A,B\nB,30,5\nA,0,20\n"
+const cab_header = "cab,start,seats,wheelchairs\n"
+const request_header = "party,called,pickup,destination,seats,wheelchairs\n"
+
+fn read_shift(times: Str, cabs: Str, requests: Str) -> Shift {
+  table = read_travel(times)
+  table.into_shift(table.read_cabs(cabs), table.read_requests(requests))
+}
+
+fn mistake_in(times: Str = travel, cabs: Str = "", requests: Str = "") -> Text {
+  _ = read_shift(times, cab_header + cabs, request_header + requests) catch e {
+    return "{e.line}: {e.message}"
+  }
+
+  "none"
+}
+
+test "rows and columns may come in any order, and other columns are ignored" {
+  shift = read_shift(
+    travel,
+    "wheelchairs,driver,seats,start,cab\n1,Ann,3,B,van\n",
+    request_header + "late,8:01,A,B,2,0\nz,8:00,B,A,0,1\na,8:00,A,A,1,0\n",
+  )
+
+  expect shift.places == ["A", "B"] and shift.travel == [[0, 20], [30, 5]]
+  expect shift.cabs == [Cab { name: "van", start: 1, seats: 3, wheelchairs: 1 }]
+  expect shift.parties.map(party => party.name) == ["z", "a", "late"]
+  expect shift.parties[0]
+    == Party { name: "z", called: 28_800, pickup: 1, destination: 0, seats: 0, wheelchairs: 1 }
+}
+
+test "mistakes in the travel table" {
+  expect mistake_in(",A,A\n") == `1: "A" is listed twice`
+  expect mistake_in(",A,\n") == "1: a name is missing"
+  expect mistake_in(",A,B\nA,0,1\n") == `1: "B" has no row`
+  expect mistake_in(",A\nA,0\nA,0\n") == `3: "A" is listed twice`
+  expect mistake_in(",A\nB,0\n") == `2: "B" isn't in the header`
+
+  cell = each("", "-1", "1.5", "4294967296")
+  expect mistake_in(",A,B\nA,0,{cell}\nB,0,0\n")
+    == `2: the time from "A" to "B" must be a whole number of seconds from 0 to 4294967295, `
+      + "but is \"{cell}\""
+}
+
+test "mistakes in the cabs" {
+  expect mistake_in(cabs: "x,A,4,0\nx,B,4,0") == `3: "x" is listed twice`
+  expect mistake_in(cabs: "x\u{1b},A,4,0") == "2: a name has a control character in it"
+  expect mistake_in(cabs: "x,a,4,0") == `2: start must be a place in the travel table, but is "a"`
+  expect mistake_in(cabs: "x,A,-4,0") == `2: seats must be a count such as 0 or 4, but is "-4"`
+  expect mistake_in(cabs: "x,A,4,") == `2: wheelchairs must be a count such as 0 or 4, but is ""`
+}
+
+test "mistakes in the requests" {
+  expect mistake_in(requests: "p,8:00,A,B,1,0\np,9:00,A,B,1,0") == `3: "p" is listed twice`
+  expect mistake_in(requests: "p,8,A,B,1,0")
+    == `2: called must be a time such as 08:05 or 08:05:30, but is "8"`
+  expect mistake_in(requests: "p,8:00,A,C,1,0")
+    == `2: destination must be a place in the travel table, but is "C"`
+  expect mistake_in(requests: "p,8:00,A,B,0,0")
+    == "2: a party needs at least one seat or wheelchair space"
+}
+
+test "a damaged file is read or refused, and never panics" (which: u8, at: u8, new_char: Char?) {
+  var files: List<Text> = [travel, cab_header + "x,A,4,1\n", request_header + "p,8:00,A,B,1,0\n"]
+  edit file = files[which % 3]
+  cut = at % file.size
+  file = if new_char is some(char) { "{file[..cut]}{char}{file[cut + 1..]}" } else { file[..cut] }
+  _ = read_shift(files[0], files[1], files[2]) catch Mistake(_) { return }
+}
