@@ -99,6 +99,7 @@ pub fn TravelTable.read_requests(self, text: Str) -> List<Party> {
 // The cabs and parties have to have been read by this table. Parties that called at the same time
 // stay in the order of their file.
 pub fn TravelTable.into_shift(take self, take cabs: List<Cab>, parties: [Party]) -> Shift {
+  // allow(slow-guard): it's one pass over the input, once in a run.
   Shift {
     places: @places.numbers.keys(),
     travel: @times,

@@ -1,0 +1,78 @@
+#!/usr/bin/env python3
+"""Runs the built program, $PROGRAM, on shifts with hundreds of cabs."""
+import os
+import random
+import subprocess
+import time
+
+
+def clock(seconds):
+    return f"{seconds // 3600}:{seconds // 60 % 60:02}:{seconds % 60:02}"
+
+
+def seconds(text):
+    hours, minutes, rest = map(int, text.split(":"))
+    return hours * 3600 + minutes * 60 + rest
+
+
+def write(name, rows):
+    with open(name, "w") as file:
+        file.writelines(",".join(map(str, row)) + "\n" for row in rows)
+
+
+def replay(title, travel, cabs, parties):
+    """Returns the report's rides, each as a list of cells. Everything is named by its position."""
+    write("travel.csv", [["from", *range(len(travel))]] + [[i, *row] for i, row in enumerate(travel)])
+    write("cabs.csv", [["cab,start,seats,wheelchairs"]] + [[i, *cab] for i, cab in enumerate(cabs)])
+    write("requests.csv", [["party,called,pickup,destination,seats,wheelchairs"]]
+          + [[i, clock(called), *rest] for i, (called, *rest) in enumerate(parties)])
+
+    command = [os.environ["PROGRAM"], "cabs.csv", "requests.csv", "travel.csv"]
+    began = time.monotonic()
+    report = subprocess.check_output(command, text=True)
+    print(f"{title}: {time.monotonic() - began:.2f} s")
+    assert subprocess.check_output(command, text=True) == report, "two runs differ"
+    return [line.split() for line in report.split("\n\n")[0].splitlines()[1:]]
+
+
+def products(size):
+    """With times of i × j, every party wants the same cabs, which makes for the longest searches.
+    By the rearrangement inequality, the one best plan pairs them in opposite orders."""
+    travel = [[i * j for j in range(size)] for i in range(size)]
+    cabs = [(i, 4, 0) for i in range(size)]
+    parties = [(0, i, i, 1, 0) for i in range(size)]
+    rides = replay(f"{size} cabs and parties in one hard tick", travel, cabs, parties)
+    assert [(int(ride[1]), int(ride[2])) for ride in rides] == [(i, size - 1 - i) for i in range(size)]
+
+
+def city(cab_count, party_count):
+    """A day in a city of 300 places, where all the cabs start at one depot."""
+    rng = random.Random(1)
+    spots = [(rng.randrange(900), rng.randrange(900)) for _ in range(300)]
+    travel = [[abs(x - u) + abs(y - v) + rng.randrange(60) for u, v in spots] for x, y in spots]
+    cabs = [(0, rng.choice([3, 4, 4, 7]), int(rng.random() < 0.15)) for _ in range(cab_count)]
+    parties = [(rng.randrange(86400), rng.randrange(300), rng.randrange(300),
+                rng.choice([1] * 30 + [2] * 10 + [3, 4, 5, 6, 8]), int(rng.random() < 0.05))
+               for _ in range(party_count)]
+    rides = replay(f"{cab_count} cabs and {party_count} requests", travel, cabs, parties)
+
+    stands = [(start, 0) for start, _, _ in cabs]
+    for tick, party, cab, _, _, picked_up, _, dropped_off, _, _ in rides:
+        called, pickup, destination, seats, wheelchairs = parties[int(party)]
+        _, cab_seats, cab_wheelchairs = cabs[int(cab)]
+        place, free_from = stands[int(cab)]
+        assert seats <= cab_seats and wheelchairs <= cab_wheelchairs
+        assert seconds(tick) >= max(called, free_from)
+        assert seconds(picked_up) == seconds(tick) + travel[place][pickup]
+        assert seconds(dropped_off) == seconds(picked_up) + travel[pickup][destination]
+        stands[int(cab)] = (destination, seconds(dropped_off))
+
+    kinds = {cab[1:] for cab in cabs}
+    servable = [i for i, party in enumerate(parties)
+                if any(party[3] <= seats and party[4] <= spaces for seats, spaces in kinds)]
+    assert sorted(int(ride[1]) for ride in rides) == servable
+
+
+products(900)
+city(500, 30_000)
+city(300, 60_000)  # There are far too few cabs, so thousands wait at each tick.
