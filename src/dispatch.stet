@@ -1,5 +1,8 @@
 // Replays a shift, one tick at a time.
+part dispatch_proofs
+
 import ./plans { Cost, Costs, Pair }
+import ./rules
 import ./shift { Place, Seconds, Shift }
 
 // The time from one tick to the next. Ticks fall on its multiples.
@@ -16,6 +19,7 @@ type Dispatcher {
   rides: List<Ride> = [],
   stands: List<Stand>,  // by cab
   calls_taken: Size = 0,
+  is_served: List<Bool>,     // by party
   waiting: List<Size> = [],  // in order of call
 }
 
@@ -23,12 +27,18 @@ type Dispatcher {
 pub fn replay(shift: Shift, step: Step) -> List<Ride> {
   var dispatcher = Dispatcher {
     stands: shift.cabs.map(cab => Stand { place: cab.start, since: 0 }),
+    is_served: List.filled(shift.parties.size, false),
   }
 
   var now = 0
   loop {
+    invariant dispatcher.knows_cabs(shift) and dispatcher.knows_parties(shift)
+    invariant dispatcher.has_no_call_after(shift, now)
+
     dispatcher.take_calls(shift, now)
-    if dispatcher.send_cabs(shift, now) {
+    round = dispatcher.best_round(shift, now)
+    if not round.is_empty() {
+      dispatcher.send(shift, now, round)
       now += step
     } else {
       // Until somebody calls or is dropped off, each tick would find what this one did.
@@ -39,42 +49,71 @@ pub fn replay(shift: Shift, step: Step) -> List<Ride> {
 }
 
 fn Dispatcher.take_calls(edit self, shift: Shift, now: Int) {
+  proved require @knows_parties(shift), @has_no_call_after(shift, now)
+  claim @knows_parties(shift) and @has_no_call_after(shift, now) and @has_every_call(shift, now)
+
   while @calls_taken < shift.parties.size and shift.parties[@calls_taken].called <= now {
+    invariant @knows_parties(shift) and @has_no_call_after(shift, now)
+
     @waiting.push(@calls_taken)
     @calls_taken += 1
   }
 }
 
-// Matches the waiting parties to the free cabs. Returns whether any cab was sent.
-fn Dispatcher.send_cabs(edit self, shift: Shift, now: Int) -> Bool {
-  free = @free_cabs(now)
-  if free.is_empty() { return false }
+// Matches the waiting parties to the free cabs.
+fn Dispatcher.best_round(self, shift: Shift, now: Int) -> List<Ride> {
+  proved require @knows_cabs(shift), @knows_parties(shift)
+  proved require @has_no_call_after(shift, now), @has_every_call(shift, now)
+  claim rules.is_best_round(shift, @rides, now, result)
 
-  plan = plans.best_plan(@pickup_times(shift, free))
-  var is_served = List.filled(@waiting.size, false)
-  for pair in plan {
-    ride = @ride_for(shift, @waiting[pair.party], free[pair.cab], now)
+  free = @free_cabs(now)
+  if free.is_empty() { return [] }
+
+  costs = @pickup_times(shift, free)
+  plan = plans.best_plan(costs)
+  round = plan.map(pair => @ride_for(shift, @waiting[pair.party], free[pair.cab], now))
+  proof best_plan_is_best_round(shift, @rides, now, @waiting, free, costs, plan, round)
+  round
+}
+
+fn Dispatcher.send(edit self, shift: Shift, now: Int, round: [Ride]) {
+  proved require @knows_cabs(shift), @knows_parties(shift), @has_every_call(shift, now)
+  proved require rules.is_round(shift, @rides, now, round)
+  claim @rides == old @rides + round
+  claim @knows_cabs(shift) and @knows_parties(shift)
+
+  for at, ride in round {
+    invariant @rides == old @rides + round[..at]
+    invariant @knows_cabs(shift) and @knows_served(shift)
+    invariant every later in round[at..] {
+      later.cab < @stands.size and @stands[later.cab].since <= now
+    }
+
     @stands[ride.cab] = Stand {
       place: shift.parties[ride.party].destination,
       since: ride.dropped_off,
     }
 
+    @is_served[ride.party] = true
     @rides.push(ride)
-    is_served[pair.party] = true
   }
 
-  var still_waiting = List<Size>()
-  for at, party in @waiting {
-    if not is_served[at] { still_waiting.push(party) }
-  }
-
-  @waiting = still_waiting
-  not plan.is_empty()
+  @waiting.retain(party => not @is_served[party])
 }
 
 fn Dispatcher.free_cabs(self, now: Int) -> List<Size> {
+  claim is_rising(result)
+  claim every cab: Size {
+    result.has(cab) == (cab < @stands.size and @stands[cab].since <= now)
+  }
+
   var free = List<Size>()
   for cab, stand in @stands {
+    invariant is_rising(free)
+    invariant every other: Size {
+      free.has(other) == (other < cab and @stands[other].since <= now)
+    }
+
     if stand.since <= now { free.push(cab) }
   }
 
@@ -83,6 +122,9 @@ fn Dispatcher.free_cabs(self, now: Int) -> List<Size> {
 
 // Has a row for each waiting party, and a column for each free cab.
 fn Dispatcher.pickup_times(self, shift: Shift, free: [Size]) -> Costs {
+  proved require @knows_cabs(shift)
+  claim has_pickup_times(shift, @rides, @waiting, free, result)
+
   rows = @waiting.map(party => free.map(cab => @pickup_time(shift, party, cab)))
   Costs { cab_count: free.size, rows }
 }

@@ -1,0 +1,122 @@
+// How the Dispatcher's state relates to rules.stet, and the lemmas behind its claims.
+part of dispatch
+
+spec fn is_rising(numbers: [Size]) -> Bool {
+  every i in 0..numbers.size {
+    every j in 0..i { numbers[j] < numbers[i] }
+  }
+}
+
+spec fn Dispatcher.knows_cabs(self, shift: Shift) -> Bool {
+  @stands.size == shift.cabs.size and every cab, stand in @stands {
+    stand.place == rules.place_of(shift, @rides, cab)
+      and stand.since == rules.busy_until(@rides, cab)
+  }
+}
+
+spec fn Dispatcher.knows_served(self, shift: Shift) -> Bool {
+  @is_served.size == shift.parties.size
+    and every party, is_served in @is_served { is_served == rules.is_served(@rides, party) }
+}
+
+spec fn Dispatcher.knows_parties(self, shift: Shift) -> Bool {
+  @knows_served(shift)
+    and @calls_taken <= shift.parties.size
+    and (every party in @calls_taken..shift.parties.size { not @is_served[party] })
+    and is_rising(@waiting)
+    and every party: Size {
+      @waiting.has(party) == (party < @calls_taken and not @is_served[party])
+    }
+}
+
+spec fn Dispatcher.has_no_call_after(self, shift: Shift, now: Int) -> Bool {
+  every at, party in shift.parties {
+    if at < @calls_taken { party.called <= now }
+  }
+}
+
+spec fn Dispatcher.has_every_call(self, shift: Shift, now: Int) -> Bool {
+  every at, party in shift.parties {
+    if party.called <= now { at < @calls_taken }
+  }
+}
+
+spec fn has_pickup_times(
+  shift: Shift,
+  earlier: [Ride],
+  waiting: [Size],
+  free: [Size],
+  costs: Costs,
+) -> Bool {
+  costs.rows.size == waiting.size and costs.cab_count == free.size and every row, party in waiting {
+    every column, cab in free {
+      match costs.rows[row][column] {
+        some(cost) => rules.has_room(shift, cab, party)
+          and cost == rules.time_to_reach(shift, earlier, cab, party)
+        none => not rules.has_room(shift, cab, party)
+      }
+    }
+  }
+}
+
+// Every option is a plan for the table of pickup times, once it's renumbered by row and column.
+proof fn best_plan_is_best_round(
+  shift: Shift,
+  earlier: [Ride],
+  now: Int,
+  waiting: [Size],
+  free: [Size],
+  costs: Costs,
+  plan: [Pair],
+  round: [Ride],
+) {
+  require has_pickup_times(shift, earlier, waiting, free, costs)
+  require every party: Size {
+    if rules.is_waiting(shift, earlier, party, now) { waiting.has(party) }
+  }
+
+  require every cab: Size {
+    if cab < shift.cabs.size and rules.busy_until(earlier, cab) <= now { free.has(cab) }
+  }
+
+  require every other: List<Pair> {
+    if plans.is_plan(costs, other) { plans.is_as_good(costs, plan, other) }
+  }
+
+  require rules.is_round(shift, earlier, now, round)
+  require round.size == plan.size
+  require every at, ride in round {
+    ride.picked_up - ride.sent == Int(plans.cost_of(costs, plan[at]) else 0)
+  }
+
+  claim rules.is_best_round(shift, earlier, now, round)
+
+  prove round.sum(ride => ride.picked_up - ride.sent) == plans.total_cost(costs, plan)
+  prove every option: List<Pair> {
+    if rules.is_option(shift, earlier, now, option) {
+      rules.is_no_worse(shift, earlier, round, option)
+    }
+  } by {
+    other = option.map(pair => Pair {
+      party: waiting.find(pair.party) else 0,
+      cab: free.find(pair.cab) else 0,
+    })
+
+    prove every at, pair in other {
+      pair.party < waiting.size
+        and waiting[pair.party] == option[at].party
+        and pair.cab < free.size
+        and free[pair.cab] == option[at].cab
+    }
+
+    prove plans.is_plan(costs, other)
+    prove every at, pair in other {
+      Int(plans.cost_of(costs, pair) else 0)
+        == rules.time_to_reach(shift, earlier, option[at].cab, option[at].party)
+    }
+
+    prove plans.total_cost(costs, other)
+      == option.sum(pair => rules.time_to_reach(shift, earlier, pair.cab, pair.party))
+    prove plans.is_as_good(costs, plan, other)
+  }
+}

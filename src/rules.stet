@@ -1,0 +1,93 @@
+// SPEC.md's rules, stated over the shift and its rides. Only claims use these, and they share no
+// function with the code that they judge.
+import ./dispatch { Ride }
+import ./plans { Pair, is_one_to_one }
+import ./shift { Shift }
+
+pub spec fn has_room(shift: Shift, cab: Int, party: Int) -> Bool {
+  0 <= cab < shift.cabs.size
+    and 0 <= party < shift.parties.size
+    and shift.parties[party].seats <= shift.cabs[cab].seats
+    and shift.parties[party].wheelchairs <= shift.cabs[cab].wheelchairs
+}
+
+pub spec fn is_served(rides: [Ride], party: Int) -> Bool {
+  any ride in rides { ride.party == party }
+}
+
+pub spec fn is_waiting(shift: Shift, earlier: [Ride], party: Int, now: Int) -> Bool {
+  0 <= party < shift.parties.size
+    and shift.parties[party].called <= now
+    and not is_served(earlier, party)
+}
+
+// The time of the cab's latest drop-off.
+pub spec fn busy_until(earlier: [Ride], cab: Int) -> Int {
+  claim every ride in earlier {
+    if ride.cab == cab { ride.dropped_off <= result }
+  }
+
+  last = earlier.last() else return 0
+  before = busy_until(earlier[..earlier.size - 1], cab)
+  if last.cab == cab { max(before, last.dropped_off) } else { before }
+}
+
+// Where the cab's last party was going, or else where the cab started.
+pub spec fn place_of(shift: Shift, earlier: [Ride], cab: Int) -> Int {
+  last = earlier.last() else return shift.cabs.get(cab)?.start else 0
+  if last.cab != cab { return place_of(shift, earlier[..earlier.size - 1], cab) }
+  shift.parties.get(last.party)?.destination else 0
+}
+
+pub spec fn travel_time(shift: Shift, from: Int, to: Int) -> Int {
+  row = shift.travel.get(from) else return 0
+  row.get(to) else 0
+}
+
+pub spec fn time_to_reach(shift: Shift, earlier: [Ride], cab: Int, party: Int) -> Int {
+  travel_time(shift, place_of(shift, earlier, cab), shift.parties.get(party)?.pickup else 0)
+}
+
+pub spec fn may_send(shift: Shift, earlier: [Ride], now: Int, cab: Int, party: Int) -> Bool {
+  has_room(shift, cab, party)
+    and is_waiting(shift, earlier, party, now)
+    and busy_until(earlier, cab) <= now
+}
+
+// The ride may be sent now, and has the right origin and times.
+pub spec fn is_ride(shift: Shift, earlier: [Ride], now: Int, ride: Ride) -> Bool {
+  if not may_send(shift, earlier, now, ride.cab, ride.party) { return false }
+  party = shift.parties[ride.party]
+  ride.sent == now
+    and ride.origin == place_of(shift, earlier, ride.cab)
+    and ride.picked_up == now + travel_time(shift, ride.origin, party.pickup)
+    and ride.dropped_off == ride.picked_up + travel_time(shift, party.pickup, party.destination)
+}
+
+// A round is the rides that are sent at one tick.
+pub spec fn is_round(shift: Shift, earlier: [Ride], now: Int, round: [Ride]) -> Bool {
+  (every ride in round { is_ride(shift, earlier, now, ride) }) and every i in 0..round.size {
+    every j in 0..i {
+      round[i].party != round[j].party and round[i].cab != round[j].cab
+    }
+  }
+}
+
+// Any way to send cabs now. Its pairs hold positions in the shift's lists.
+pub spec fn is_option(shift: Shift, earlier: [Ride], now: Int, option: [Pair]) -> Bool {
+  is_one_to_one(option)
+    and every pair in option { may_send(shift, earlier, now, pair.cab, pair.party) }
+}
+
+// The round serves more parties than the option, or as many with no more time to the pickups.
+pub spec fn is_no_worse(shift: Shift, earlier: [Ride], round: [Ride], option: [Pair]) -> Bool {
+  round_time = round.sum(ride => ride.picked_up - ride.sent)
+  option_time = option.sum(pair => time_to_reach(shift, earlier, pair.cab, pair.party))
+  round.size > option.size or (round.size == option.size and round_time <= option_time)
+}
+
+pub spec fn is_best_round(shift: Shift, earlier: [Ride], now: Int, round: [Ride]) -> Bool {
+  is_round(shift, earlier, now, round) and every option: List<Pair> {
+    if is_option(shift, earlier, now, option) { is_no_worse(shift, earlier, round, option) }
+  }
+}
