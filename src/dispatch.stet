@@ -25,6 +25,12 @@ type Dispatcher {
 
 // Returns the shift's rides, in order of tick and then of call.
 pub fn replay(shift: Shift, step: Step) -> List<Ride> {
+  // Cabs are only sent at ticks, and every tick gets a best round, even one that the loop skips.
+  claim every ride in result { rules.is_tick(ride.sent, step) }
+  claim every time: Int {
+    if rules.is_tick(time, step) { rules.is_best_at(shift, result, time) }
+  }
+
   var dispatcher = Dispatcher {
     stands: shift.cabs.map(cab => Stand { place: cab.start, since: 0 }),
     is_served: List.filled(shift.parties.size, false),
@@ -34,17 +40,21 @@ pub fn replay(shift: Shift, step: Step) -> List<Ride> {
   loop {
     invariant dispatcher.knows_cabs(shift) and dispatcher.knows_parties(shift)
     invariant dispatcher.has_no_call_after(shift, now)
+    invariant rules.is_tick(now, step) and is_right_before(shift, step, dispatcher.rides, now)
 
     dispatcher.take_calls(shift, now)
     round = dispatcher.best_round(shift, now)
     if not round.is_empty() {
+      proof round_extends_replay(shift, step, dispatcher.rides, now, round)
       dispatcher.send(shift, now, round)
       now += step
-    } else {
-      // Until somebody calls or is dropped off, each tick would find what this one did.
-      event = dispatcher.next_event(shift, now) else return dispatcher.rides
-      now = event.round_up(step)
+      continue
     }
+
+    // Until somebody calls or is dropped off, each tick would find what this one did.
+    event = dispatcher.next_event(shift, now)
+    proof quiet_ticks_are_right(shift, step, dispatcher.rides, now, event)
+    now = (event else return dispatcher.rides).round_up(step)
   }
 }
 
@@ -144,6 +154,10 @@ fn Dispatcher.ride_for(self, shift: Shift, party: Size, cab: Size, now: Int) -> 
 
 // Returns the time of the next call or drop-off, if there is one.
 fn Dispatcher.next_event(self, shift: Shift, now: Int) -> Int? {
+  proved require @knows_cabs(shift), @has_no_call_after(shift, now), @has_every_call(shift, now)
+  claim if result is some(event) { event > now }
+  claim is_quiet(shift, @rides, now, result)
+
   var times = @stands.map(stand => stand.since).filter(since => since > now)
   if shift.parties.get(@calls_taken) is some(party) { times.push(party.called) }
   times.min()

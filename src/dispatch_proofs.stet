@@ -120,3 +120,65 @@ proof fn best_plan_is_best_round(
     prove plans.is_as_good(costs, plan, other)
   }
 }
+
+// The rides are the replay of all the ticks before `now`.
+spec fn is_right_before(shift: Shift, step: Int, rides: [Ride], now: Int) -> Bool {
+  (every ride in rides { ride.sent < now and rules.is_tick(ride.sent, step) }) and every time: Int {
+    if rules.is_tick(time, step) and time < now { rules.is_best_at(shift, rides, time) }
+  }
+}
+
+proof fn round_extends_replay(shift: Shift, step: Int, rides: [Ride], now: Int, round: [Ride]) {
+  require rules.is_tick(now, step), is_right_before(shift, step, rides, now)
+  require rules.is_best_round(shift, rides, now, round)
+  claim is_right_before(shift, step, rides + round, now + step)
+
+  prove every ride in round { ride.sent == now }
+  prove every time: Int {
+    if rules.is_tick(time, step) and time < now + step {
+      rules.is_best_at(shift, rides + round, time)
+    }
+  } by {
+    prove time <= now
+    prove (rides + round).filter(ride => ride.sent < time) == rides.filter(ride => ride.sent < time)
+    if time == now {
+      prove rides.filter(ride => ride.sent < time) == rides
+      prove (rides + round).filter(ride => ride.sent == time) == round
+    } else {
+      prove (rides + round).filter(ride => ride.sent == time)
+        == rides.filter(ride => ride.sent == time)
+    }
+  }
+}
+
+spec fn precedes(time: Int, event: Int?) -> Bool {
+  if event is some(at) { time < at } else { true }
+}
+
+// Nobody calls, and no cab comes free, after `now` and before the event.
+spec fn is_quiet(shift: Shift, rides: [Ride], now: Int, event: Int?) -> Bool {
+  (every party in shift.parties { party.called <= now or not precedes(party.called, event) })
+    and every cab in 0..shift.cabs.size {
+      rules.busy_until(rides, cab) <= now or not precedes(rules.busy_until(rides, cab), event)
+    }
+}
+
+proof fn quiet_ticks_are_right(shift: Shift, step: Int, rides: [Ride], now: Int, event: Int?) {
+  require is_right_before(shift, step, rides, now), is_quiet(shift, rides, now, event)
+  require rules.is_best_round(shift, rides, now, [])
+  claim every time: Int {
+    if rules.is_tick(time, step) and precedes(time, event) { rules.is_best_at(shift, rides, time) }
+  } by {
+    if time >= now {
+      prove rides.filter(ride => ride.sent < time) == rides
+      prove rides.filter(ride => ride.sent == time) == []
+      prove every option: List<Pair> {
+        if rules.is_option(shift, rides, time, option) { option.size == 0 }
+      } by {
+        prove rules.is_option(shift, rides, now, option)
+      }
+
+      prove rules.is_best_round(shift, rides, time, [])
+    }
+  }
+}

@@ -91,3 +91,15 @@ pub spec fn is_best_round(shift: Shift, earlier: [Ride], now: Int, round: [Ride]
     if is_option(shift, earlier, now, option) { is_no_worse(shift, earlier, round, option) }
   }
 }
+
+// The rides that were sent at this time are a best round, given those that were sent before it.
+pub spec fn is_best_at(shift: Shift, rides: [Ride], time: Int) -> Bool {
+  is_best_round(
+    shift,
+    rides.filter(ride => ride.sent < time),
+    time,
+    rides.filter(ride => ride.sent == time),
+  )
+}
+
+pub spec fn is_tick(time: Int, step: Int) -> Bool { step > 0 and time >= 0 and time % step == 0 }
