@@ -31,6 +31,9 @@ pub fn replay(shift: Shift, step: Step) -> List<Ride> {
     if rules.is_tick(time, step) { rules.is_best_at(shift, result, time) }
   }
 
+  claim rules.everyone_fits(shift, result) and rules.times_run_forward(shift, result)
+  claim rules.nothing_is_double_booked(result) and rules.nobody_is_forgotten(shift, result)
+
   var dispatcher = Dispatcher {
     stands: shift.cabs.map(cab => Stand { place: cab.start, since: 0 }),
     is_served: List.filled(shift.parties.size, false),
@@ -42,10 +45,13 @@ pub fn replay(shift: Shift, step: Step) -> List<Ride> {
     invariant dispatcher.has_no_call_after(shift, now)
     invariant rules.is_tick(now, step) and is_right_before(shift, step, dispatcher.rides, now)
 
+    invariant is_harmless(shift, dispatcher.rides)
+
     dispatcher.take_calls(shift, now)
     round = dispatcher.best_round(shift, now)
     if not round.is_empty() {
       proof round_extends_replay(shift, step, dispatcher.rides, now, round)
+      proof round_does_no_harm(shift, dispatcher.rides, now, round)
       dispatcher.send(shift, now, round)
       now += step
       continue
@@ -54,6 +60,7 @@ pub fn replay(shift: Shift, step: Step) -> List<Ride> {
     // Until somebody calls or is dropped off, each tick would find what this one did.
     event = dispatcher.next_event(shift, now)
     proof quiet_ticks_are_right(shift, step, dispatcher.rides, now, event)
+    proof if event is none { last_tick_leaves_nobody(shift, dispatcher.rides, now) }
     now = (event else return dispatcher.rides).round_up(step)
   }
 }

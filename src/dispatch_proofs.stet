@@ -182,3 +182,26 @@ proof fn quiet_ticks_are_right(shift: Shift, step: Int, rides: [Ride], now: Int,
     }
   }
 }
+
+spec fn is_harmless(shift: Shift, rides: [Ride]) -> Bool {
+  rules.everyone_fits(shift, rides)
+    and rules.times_run_forward(shift, rides)
+    and rules.nothing_is_double_booked(rides)
+}
+
+proof fn round_does_no_harm(shift: Shift, rides: [Ride], now: Int, round: [Ride]) {
+  require is_harmless(shift, rides), rules.is_round(shift, rides, now, round)
+  claim is_harmless(shift, rides + round)
+}
+
+// If a cab could carry a party that's left, sending just that cab would beat sending none.
+proof fn last_tick_leaves_nobody(shift: Shift, rides: [Ride], now: Int) {
+  require is_quiet(shift, rides, now, none), rules.is_best_round(shift, rides, now, [])
+  claim rules.nobody_is_forgotten(shift, rides)
+
+  prove every party: Size {
+    every cab: Size { not rules.may_send(shift, rides, now, cab, party) }
+  } by {
+    prove not rules.is_option(shift, rides, now, [Pair { party, cab }])
+  }
+}

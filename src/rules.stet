@@ -103,3 +103,38 @@ pub spec fn is_best_at(shift: Shift, rides: [Ride], time: Int) -> Bool {
 }
 
 pub spec fn is_tick(time: Int, step: Int) -> Bool { step > 0 and time >= 0 and time % step == 0 }
+
+// The harms that must never happen. They're worded without the rules above, in case those are
+// wrong.
+
+pub spec fn everyone_fits(shift: Shift, rides: [Ride]) -> Bool {
+  every ride in rides {
+    shift.cabs.get(ride.cab) is some(cab)
+      and shift.parties.get(ride.party) is some(party)
+      and cab.seats >= party.seats
+      and cab.wheelchairs >= party.wheelchairs
+  }
+}
+
+pub spec fn times_run_forward(shift: Shift, rides: [Ride]) -> Bool {
+  every ride in rides {
+    shift.parties.get(ride.party) is some(party)
+      and party.called <= ride.sent <= ride.picked_up <= ride.dropped_off
+  }
+}
+
+pub spec fn nothing_is_double_booked(rides: [Ride]) -> Bool {
+  every at, ride in rides {
+    every earlier in rides[..at] {
+      earlier.party != ride.party and (earlier.cab != ride.cab or earlier.dropped_off <= ride.sent)
+    }
+  }
+}
+
+pub spec fn nobody_is_forgotten(shift: Shift, rides: [Ride]) -> Bool {
+  every at, party in shift.parties {
+    (any ride in rides { ride.party == at }) or every cab in shift.cabs {
+      cab.seats < party.seats or cab.wheelchairs < party.wheelchairs
+    }
+  }
+}
