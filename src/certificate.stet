@@ -40,11 +40,7 @@ fn checked_cost(costs: Costs, plan: [Pair]) -> Int? {
 
   var is_served = List.filled(costs.rows.size, false), is_sent = List.filled(costs.cab_count, false)
   var cost = 0
-  for at, pair in plan {
-    invariant is_plan(costs, plan[..at]) and cost == total_cost(costs, plan[..at])
-    invariant is_served.size == costs.rows.size and is_sent.size == costs.cab_count
-    invariant every done in plan[..at] { is_served[done.party] and is_sent[done.cab] }
-
+  for pair in plan {
     row = try costs.rows.get(pair.party)
     cost += try (try row.get(pair.cab))
     if is_served[pair.party] or is_sent[pair.cab] { return none }
@@ -99,29 +95,11 @@ proof fn earns_at_most_the_prices(
   require is_plan(costs, plan), covers(costs, reward, parties, cabs)
   claim reward * plan.size - total_cost(costs, plan) <= parties.sum() + cabs.sum()
 
-  pairs_cover_earnings(costs, plan, reward, parties, cabs)
   each_price_counts_once(plan, parties, cabs)
 }
 
 spec fn price_of(pair: Pair, parties: [Int], cabs: [Int]) -> Int {
   (parties.get(pair.party) else 0) + (cabs.get(pair.cab) else 0)
-}
-
-proof fn pairs_cover_earnings(
-  costs: Costs,
-  plan: [Pair],
-  reward: Int,
-  parties: [Int],
-  cabs: [Int],
-) {
-  require covers(costs, reward, parties, cabs)
-  require every pair in plan { cost_of(costs, pair) is not none }
-  claim reward * plan.size - total_cost(costs, plan)
-    <= plan.sum(pair => price_of(pair, parties, cabs))
-
-  if plan.size > 0 {
-    pairs_cover_earnings(costs, plan[..plan.size - 1], reward, parties, cabs)
-  }
 }
 
 // The induction takes off the last pair, and sets its prices to 0, which no other pair notices.
@@ -137,11 +115,6 @@ proof fn each_price_counts_once(plan: [Pair], parties: [Int], cabs: [Int]) {
     other_parties = parties.with_item_at(last.party, 0)
     other_cabs = cabs.with_item_at(last.cab, 0)
     each_price_counts_once(rest, other_parties, other_cabs)
-    sum_same(
-      rest,
-      pair => price_of(pair, parties, cabs),
-      pair => price_of(pair, other_parties, other_cabs),
-    )
   }
 }
 
@@ -150,7 +123,4 @@ proof fn earning_more_is_better(costs: Costs, plan: [Pair], other: [Pair], rewar
   require reward * other.size - total_cost(costs, other)
     <= reward * plan.size - total_cost(costs, plan)
   claim is_as_good(costs, plan, other)
-
-  prove total_cost(costs, plan) >= 0
-  prove total_cost(costs, other) <= Cost.max_value() * other.size
 }

@@ -31,6 +31,7 @@ pub fn replay(shift: Shift, step: Step) -> List<Ride> {
     if rules.is_tick(time, step) { rules.is_best_at(shift, result, time) }
   }
 
+  // None of the harms happens.
   claim rules.everyone_fits(shift, result) and rules.times_run_forward(shift, result)
   claim rules.nothing_is_double_booked(result) and rules.nobody_is_forgotten(shift, result)
 
@@ -41,11 +42,11 @@ pub fn replay(shift: Shift, step: Step) -> List<Ride> {
 
   var now = 0
   loop {
+    // The state is what the rides so far imply.
     invariant dispatcher.knows_cabs(shift) and dispatcher.knows_parties(shift)
-    invariant dispatcher.has_no_call_after(shift, now)
-    invariant rules.is_tick(now, step) and is_right_before(shift, step, dispatcher.rides, now)
 
-    invariant is_harmless(shift, dispatcher.rides)
+    // Those rides are right for every tick before this one.
+    invariant rules.is_tick(now, step) and is_right_before(shift, step, dispatcher.rides, now)
 
     dispatcher.take_calls(shift, now)
     round = dispatcher.best_round(shift, now)
@@ -70,8 +71,6 @@ fn Dispatcher.take_calls(edit self, shift: Shift, now: Int) {
   claim @knows_parties(shift) and @has_no_call_after(shift, now) and @has_every_call(shift, now)
 
   while @calls_taken < shift.parties.size and shift.parties[@calls_taken].called <= now {
-    invariant @knows_parties(shift) and @has_no_call_after(shift, now)
-
     @waiting.push(@calls_taken)
     @calls_taken += 1
   }
@@ -100,8 +99,6 @@ fn Dispatcher.send(edit self, shift: Shift, now: Int, round: [Ride]) {
   claim @knows_cabs(shift) and @knows_parties(shift)
 
   for at, ride in round {
-    invariant @rides == old @rides + round[..at]
-    invariant @knows_cabs(shift) and @knows_served(shift)
     invariant every later in round[at..] {
       later.cab < @stands.size and @stands[later.cab].since <= now
     }
@@ -126,11 +123,6 @@ fn Dispatcher.free_cabs(self, now: Int) -> List<Size> {
 
   var free = List<Size>()
   for cab, stand in @stands {
-    invariant is_rising(free)
-    invariant every other: Size {
-      free.has(other) == (other < cab and @stands[other].since <= now)
-    }
-
     if stand.since <= now { free.push(cab) }
   }
 

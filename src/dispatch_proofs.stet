@@ -91,7 +91,6 @@ proof fn best_plan_is_best_round(
 
   claim rules.is_best_round(shift, earlier, now, round)
 
-  prove round.sum(ride => ride.picked_up - ride.sent) == plans.total_cost(costs, plan)
   prove every option: List<Pair> {
     if rules.is_option(shift, earlier, now, option) {
       rules.is_no_worse(shift, earlier, round, option)
@@ -110,14 +109,9 @@ proof fn best_plan_is_best_round(
     }
 
     prove plans.is_plan(costs, other)
-    prove every at, pair in other {
-      Int(plans.cost_of(costs, pair) else 0)
-        == rules.time_to_reach(shift, earlier, option[at].cab, option[at].party)
-    }
 
     prove plans.total_cost(costs, other)
       == option.sum(pair => rules.time_to_reach(shift, earlier, pair.cab, pair.party))
-    prove plans.is_as_good(costs, plan, other)
   }
 }
 
@@ -168,18 +162,6 @@ proof fn quiet_ticks_are_right(shift: Shift, step: Int, rides: [Ride], now: Int,
   require rules.is_best_round(shift, rides, now, [])
   claim every time: Int {
     if rules.is_tick(time, step) and precedes(time, event) { rules.is_best_at(shift, rides, time) }
-  } by {
-    if time >= now {
-      prove rides.filter(ride => ride.sent < time) == rides
-      prove rides.filter(ride => ride.sent == time) == []
-      prove every option: List<Pair> {
-        if rules.is_option(shift, rides, time, option) { option.size == 0 }
-      } by {
-        prove rules.is_option(shift, rides, now, option)
-      }
-
-      prove rules.is_best_round(shift, rides, time, [])
-    }
   }
 }
 

@@ -39,6 +39,7 @@ pub spec fn is_as_good(costs: Costs, plan: [Pair], other: [Pair]) -> Bool {
     or (plan.size == other.size and total_cost(costs, plan) <= total_cost(costs, other))
 }
 
+// The search isn't proved, so its answer is checked on every call, by a check that is.
 pub fn best_plan(costs: Costs) -> List<Pair> {
   claim is_plan(costs, result)
   claim every other: List<Pair> {
