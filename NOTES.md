@@ -18,3 +18,19 @@
 5. No party is sent two cabs, or is sent one before it has called.
 6. Nobody is forgotten: a party waits until it's served, unless no cab in the fleet can carry it.
 7. The same files always give the same assignments.
+
+## Other rules that a user would notice
+- Every cab is free from 00:00, and stays where it dropped a party off until it's sent again.
+- A call or a drop-off that falls exactly on a tick counts for that tick.
+- Boarding takes no time. A cab gets one party in a tick, even if the ride takes no time at all.
+- An assignment is final, even if a nearer cab comes free before the pickup.
+- Travel times are used as written. They may differ by direction, a place's time to itself may be
+  more than 0, and no shortcut through a third place is looked for. No cell may be empty.
+- Travel times, call times and the tick are at most 4,294,967,295 seconds.
+- Names are case-sensitive, and spaces around a cell are dropped. A name that's empty, has a control
+  character or is listed twice is refused, and so is a party that needs no seat and no wheelchair
+  space.
+- Blank rows are skipped, and so are other columns in the cabs and requests files.
+- The first mistake in the input stops the run before anything is assigned.
+- Assignments are listed by tick and then by call. A tick that sends no cab prints nothing.
+- A party that no cab can carry is listed at the end, and the exit code is still 0.
