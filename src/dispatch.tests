@@ -1,30 +1,14 @@
 import random
+import ./samples { cab_at, call, random_shift, street }
 import ./shift { Cab, Party }
 
-fn cab_at(start: Place, seats: Size = 4, wheelchairs: Size = 0) -> Cab {
-  Cab { name: "", start, seats, wheelchairs }
-}
-
-fn call(
-  called: Seconds,
-  pickup: Place,
-  destination: Place,
-  seats: Size = 1,
-  wheelchairs: Size = 0,
-) -> Party {
-  Party { name: "", called, pickup, destination, seats, wheelchairs }
-}
-
-// Replays a shift on a street of five places that are 100 seconds apart. Returns each ride's tick,
-// party and cab.
+// Returns each ride's tick, party and cab.
 fn on_street(
   take cabs: List<Cab>,
   take parties: List<Party>,
   step: Step = 60,
 ) -> List<(Int, Int, Int)> {
-  travel = List.filled_by(5, from => List.filled_by(5, to => Seconds((from - to).abs() * 100)))
-  shift = Shift { places: List.filled(5, ""), travel, cabs, parties }
-  replay(shift, step).map(ride => (ride.sent, Int(ride.party), Int(ride.cab)))
+  replay(street(cabs, parties), step).map(ride => (ride.sent, Int(ride.party), Int(ride.cab)))
 }
 
 test "a call waits for the next tick, unless it falls on one" {
@@ -56,27 +40,6 @@ test "a call in the far future doesn't take a tick at a time to reach" {
   last = Seconds.max_value()
   expect on_street([cab_at(0)], [call(last, 0, 1), call(last, 1, 0)], step: 1)
     == [(Int(last), 0, 0), (Int(last) + 100, 1, 0)]
-}
-
-fn random_shift(edit rng: random.Rng) -> Shift {
-  places = 1 + rng.below(4)
-  spread = [2, 6, 30][rng.below(3)]
-  Shift {
-    places: List.filled(places, ""),
-    travel: List.filled_by(places, _ => List.filled_by(places, _ => Seconds(rng.below(spread)))),
-    cabs: List.filled_by(rng.below(5), _ => cab_at(rng.below(places), rng.below(4), rng.below(2))),
-    parties: List
-      .filled_by(rng.below(9), _ => {
-        call(
-          Seconds(rng.below(spread)),
-          rng.below(places),
-          rng.below(places),
-          rng.below(3),
-          rng.below(4) / 3,
-        )
-      })
-      .sorted_by(party => party.called),
-  }
 }
 
 // The model's cab, which it moves as the rides say.

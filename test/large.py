@@ -20,6 +20,24 @@ def write(name, rows):
         file.writelines(",".join(map(str, row)) + "\n" for row in rows)
 
 
+def counted(count, one, many):
+    return f"{count:,} {one if count == 1 else many}"
+
+
+def lines_below(rides, parties):
+    """What has to follow a table of these rides: the summary, and who wasn't served."""
+    waits = {int(ride[1]): seconds(ride[5]) - parties[int(ride[1])][0] for ride in rides}
+    longest = max(waits, key=waits.get)
+    summary = [f"Served {len(rides)} of {counted(len(parties), 'party', 'parties')}.",
+               f"Total time to pickups: {clock(sum(seconds(ride[5]) - seconds(ride[0]) for ride in rides))}",
+               f"Longest wait: {clock(waits[longest])} ({longest})"]
+    unserved = [f"Not served: {i}. No cab has {counted(seats, 'seat', 'seats')} and "
+                f"{counted(spaces, 'wheelchair space', 'wheelchair spaces')}."
+                for i, (_, _, _, seats, spaces) in sorted(enumerate(parties), key=lambda item: item[1][0])
+                if i not in waits]
+    return summary + [""] + unserved if unserved else summary
+
+
 def replay(title, travel, cabs, parties):
     """Returns the report's rides, each as a list of cells. Everything is named by its position."""
     write("travel.csv", [["from", *range(len(travel))]] + [[i, *row] for i, row in enumerate(travel)])
@@ -32,7 +50,10 @@ def replay(title, travel, cabs, parties):
     report = subprocess.check_output(command, text=True)
     print(f"{title}: {time.monotonic() - began:.2f} s")
     assert subprocess.check_output(command, text=True) == report, "two runs differ"
-    return [line.split() for line in report.split("\n\n")[0].splitlines()[1:]]
+    table, rest = report.split("\n\n", 1)
+    rides = [line.split() for line in table.splitlines()[1:]]
+    assert rest.splitlines() == lines_below(rides, parties)
+    return rides
 
 
 def products(size):
@@ -57,7 +78,7 @@ def city(cab_count, party_count):
     rides = replay(f"{cab_count} cabs and {party_count} requests", travel, cabs, parties)
 
     stands = [(start, 0) for start, _, _ in cabs]
-    for tick, party, cab, _, _, picked_up, _, dropped_off, _, _ in rides:
+    for tick, party, cab, origin, start, picked_up, end, dropped_off, to_pickup, waited in rides:
         called, pickup, destination, seats, wheelchairs = parties[int(party)]
         _, cab_seats, cab_wheelchairs = cabs[int(cab)]
         place, free_from = stands[int(cab)]
@@ -65,7 +86,12 @@ def city(cab_count, party_count):
         assert seconds(tick) >= max(called, free_from)
         assert seconds(picked_up) == seconds(tick) + travel[place][pickup]
         assert seconds(dropped_off) == seconds(picked_up) + travel[pickup][destination]
+        assert (int(origin), int(start), int(end)) == (place, pickup, destination)
+        assert (seconds(to_pickup), seconds(waited)) == (travel[place][pickup], seconds(picked_up) - called)
         stands[int(cab)] = (destination, seconds(dropped_off))
+
+    order = [(seconds(ride[0]), parties[int(ride[1])][0], int(ride[1])) for ride in rides]
+    assert order == sorted(order), "rides aren't in order of tick, then call, then row of the file"
 
     kinds = {cab[1:] for cab in cabs}
     servable = [i for i, party in enumerate(parties)

@@ -1,0 +1,104 @@
+import random
+import ./dispatch { Step }
+import ./samples { cab_at, call, random_shift, street }
+
+fn report_lines(shift: Shift) -> List<Text> {
+  text(shift, dispatch.replay(shift, 60)).lines().map(line => copy line)
+}
+
+test "every party that wasn't served is listed, with what it needs" {
+  parties = [
+    call(0, 0, 1, seats: 5),
+    call(0, 0, 1),
+    call(10, 0, 1, seats: 0, wheelchairs: 1),
+    call(20, 0, 1, seats: 1, wheelchairs: 2),
+  ]
+
+  expect report_lines(street([cab_at(1)], parties))[2..] == [
+    "",
+    "Served 1 of 4 parties.",
+    "Total time to pickups: 0:01:40",
+    "Longest wait: 0:01:40 (party1)",
+    "",
+    "Not served: party0. No cab has 5 seats and 0 wheelchair spaces.",
+    "Not served: party2. No cab has 0 seats and 1 wheelchair space.",
+    "Not served: party3. No cab has 1 seat and 2 wheelchair spaces.",
+  ]
+}
+
+test "with no cabs, there's no table and no longest wait" {
+  expect report_lines(street([], [call(0, 0, 1)])) == [
+    "Served 0 of 1 party.",
+    "",
+    "Not served: party0. No cab has 1 seat and 0 wheelchair spaces.",
+  ]
+}
+
+test "the longest wait needn't be the first ride, the last or the longest drive" {
+  parties = [call(0, 1, 4), call(1, 4, 3), call(900, 1, 0)]
+  expect report_lines(street([cab_at(0)], parties)).last() == "Longest wait: 0:06:59 (party1)"
+}
+
+test "of two equally long waits, the one that's listed first is named" {
+  shift = street([cab_at(0)], [call(0, 1, 0), call(600, 1, 0)])
+  expect report_lines(shift).last() == "Longest wait: 0:01:40 (party0)"
+}
+
+// A random shift is over within an hour.
+fn model_span(seconds: Int) -> Text {
+  "0:{(seconds / 60).zero_pad(2)}:{(seconds % 60).zero_pad(2)}"
+}
+
+// The report's lines, with one space between columns.
+fn model_lines(shift: Shift, rides: [Ride]) -> List<Text> {
+  var lines = List<Text>(), total = 0, longest = -1, longest_name = ""
+  for ride in rides {
+    party = shift.parties[ride.party]
+    drive = shift.travel[ride.origin][party.pickup]
+    waited = ride.sent - party.called + drive
+    lines.push(
+      "0{model_span(ride.sent)} party{ride.party} cab{ride.cab} place{ride.origin} "
+        + "place{party.pickup} 0{model_span(ride.picked_up)} "
+        + "place{party.destination} 0{model_span(ride.dropped_off)} "
+        + "{model_span(drive)} {model_span(waited)}"
+    )
+
+    total += drive
+    if waited > longest {
+      longest = waited
+      longest_name = party.name
+    }
+  }
+
+  served = "Served {rides.size} of {shift.parties.size.with_noun("party", "parties")}."
+  if rides.is_empty() {
+    lines.push(served)
+  } else {
+    lines.insert(0, "TICK PARTY CAB FROM PICKUP AT DROP-OFF AT TO PICKUP WAITED")
+    lines.append(["", served, "Total time to pickups: {model_span(total)}"])
+    lines.push("Longest wait: {model_span(longest)} ({longest_name})")
+  }
+
+  // These come from the fleet and not from the rides, so that "No cab has" is checked too.
+  too_large = shift.parties.filter(party => {
+    shift.cabs.all(cab => cab.seats < party.seats or cab.wheelchairs < party.wheelchairs)
+  })
+
+  if not too_large.is_empty() { lines.push("") }
+  for party in too_large {
+    lines.push(
+      "Not served: {party.name}. No cab has {party.seats.with_noun("seat")} and "
+        + "{party.wheelchairs.with_noun("wheelchair space")}."
+    )
+  }
+
+  lines
+}
+
+test "every word of a random shift's report is right" (seed: u64) {
+  var rng = random.new(seed)
+  shift = random_shift(edit rng)
+  rides = dispatch.replay(shift, Step(1 + rng.below(7)))
+  expect text(shift, rides).lines().map(line => line.words().list().join(" "))
+    == model_lines(shift, rides)
+}

@@ -1,0 +1,47 @@
+// Shifts for the tests of the replay and the report.
+import random
+import ./shift { Cab, Party, Place, Seconds, Shift }
+
+pub fn cab_at(start: Place, seats: Size = 4, wheelchairs: Size = 0) -> Cab {
+  Cab { name: "", start, seats, wheelchairs }
+}
+
+pub fn call(
+  called: Seconds,
+  pickup: Place,
+  destination: Place,
+  seats: Size = 1,
+  wheelchairs: Size = 0,
+) -> Party {
+  Party { name: "", called, pickup, destination, seats, wheelchairs }
+}
+
+// Names everything by its position, as in place0, cab0 and party0.
+fn shift_of(
+  take travel: List<List<Seconds>>,
+  take cabs: List<Cab>,
+  take parties: List<Party>,
+) -> Shift {
+  for at, edit cab in cabs { cab.name = "cab{at}" }
+  for at, edit party in parties { party.name = "party{at}" }
+  Shift { places: List.filled_by(travel.size, at => "place{at}"), travel, cabs, parties }
+}
+
+// A street of five places that are 100 seconds apart.
+pub fn street(take cabs: List<Cab>, take parties: List<Party>) -> Shift {
+  travel = List.filled_by(5, from => List.filled_by(5, to => Seconds((from - to).abs() * 100)))
+  shift_of(travel, cabs, parties)
+}
+
+pub fn random_shift(edit rng: random.Rng) -> Shift {
+  places = 1 + rng.below(4)
+  spread = [2, 6, 30][rng.below(3)]
+  travel = List.filled_by(places, _ => List.filled_by(places, _ => Seconds(rng.below(spread))))
+  cabs = List.filled_by(rng.below(5), _ => cab_at(rng.below(places), rng.below(4), rng.below(2)))
+  parties = List.filled_by(rng.below(9), _ => {
+    called = Seconds(rng.below(spread))
+    call(called, rng.below(places), rng.below(places), rng.below(3), rng.below(4) / 3)
+  })
+
+  shift_of(travel, cabs, parties.sorted_by(party => party.called))
+}
