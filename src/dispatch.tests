@@ -1,5 +1,5 @@
 import random
-import ./samples { cab_at, call, random_shift, street }
+import ./samples { cab_at, call, crowded_shift, random_shift, street }
 import ./shift { Cab, Party }
 
 // Returns each ride's tick, party and cab.
@@ -30,6 +30,17 @@ test "the wheelchair cab is kept for the party that needs it" {
   expect on_street(cabs, [call(0, 0, 1), call(0, 4, 3, wheelchairs: 1)]) == [(0, 0, 1), (0, 1, 0)]
 }
 
+test "the earliest caller wins a tie, however many ticks it has waited" {
+  parties = [call(0, 2, 2), call(0, 1, 2), call(10, 3, 2), call(20, 1, 2), call(300, 3, 2)]
+  expect on_street([cab_at(2)], parties)
+    == [(0, 0, 0), (60, 1, 0), (300, 2, 0), (540, 3, 0), (780, 4, 0)]
+}
+
+test "of equally near cabs, the first in the file is sent, and not the one that's been free longest" {
+  cabs = [cab_at(4), cab_at(1), cab_at(3), cab_at(1)]
+  expect on_street(cabs, [call(0, 2, 3), call(600, 2, 0)]) == [(0, 0, 1), (600, 1, 1)]
+}
+
 test "a party that no cab can carry holds nobody up" {
   parties = [call(0, 0, 1, seats: 5), call(0, 0, 1, seats: 0, wheelchairs: 1), call(90, 2, 1)]
   expect on_street([cab_at(0)], parties) == [(120, 2, 0)]
@@ -49,36 +60,48 @@ fn has_room(cab: Cab, party: Party) -> Bool {
   party.seats <= cab.seats and party.wheelchairs <= cab.wheelchairs
 }
 
-// Tries every plan. Returns the fewest parties that can be left waiting, and the least pickup time
-// that does that.
-fn best_possible(shift: Shift, waiting: [Party], free: [Taxi]) -> (Int, Int) {
-  party = waiting.first() else return (0, 0)
-  (left, time) = best_possible(shift, waiting[1..], free)
-  var best = (left + 1, time)
+// Tries every plan. Returns the fewest parties that can be left waiting, the least pickup time that
+// does that, and whether each party is left if the earliest callers win the ties.
+fn best_possible(shift: Shift, waiting: [Party], free: [Taxi]) -> (Int, Int, List<Bool>) {
+  party = waiting.first() else return (0, 0, [])
+  (left, time, is_left) = best_possible(shift, waiting[1..], free)
+  var best = (left + 1, time, [true] + is_left)
   for at, taxi in free {
     if not has_room(taxi.cab, party) { continue }
-    (others_left, others_time) = best_possible(shift, waiting[1..], free[..at] + free[at + 1..])
-    option = (others_left, others_time + shift.travel[taxi.place][party.pickup])
+    (others_left, others_time, is_other_left) =
+      best_possible(shift, waiting[1..], free[..at] + free[at + 1..])
+    drive = shift.travel[taxi.place][party.pickup]
+    option = (others_left, others_time + drive, [false] + is_other_left)
     if option < best { best = option }
   }
 
   best
 }
 
-test "every tick of a random shift does what the spec says" (seed: u64) {
-  var rng = random.new(seed)
-  shift = random_shift(edit rng)
-  step = 1 + rng.below(7)
+fn expect_right_replay(shift: Shift, step: Int) {
   rides = replay(shift, Step(step))
 
   var taxis = shift.cabs.map(cab => Taxi { cab, place: cab.start })
   var unserved = List.filled_by(shift.parties.size, party => party), seen = List<Ride>()
   for now in 0..700 by step {  // Eight rides can't take longer.
-    waiting = unserved.map(party => shift.parties[party]).filter(party => party.called <= now)
-    best = best_possible(shift, waiting, taxis.filter(taxi => taxi.busy_until <= now))
+    waiting = unserved.filter(party => shift.parties[party].called <= now)
+    free = taxis.filter(taxi => taxi.busy_until <= now)
+    best = best_possible(shift, waiting.map(party => shift.parties[party]), free)
     sent = rides.filter(ride => ride.sent == now)
-    expect (waiting.size - sent.size, sent.sum(ride => ride.picked_up - now)) == best
+    is_left = waiting.map(party => not sent.any(ride => ride.party == party))
+    expect (waiting.size - sent.size, sent.sum(ride => ride.picked_up - now), is_left) == best
     expect Set.of(sent.map(ride => ride.cab)).size == sent.size
+    expect sent.map(ride => ride.party).is_sorted()
+
+    // Any earlier cab that stays idle is farther off, or too small.
+    for ride in sent {
+      party = shift.parties[ride.party]
+      for cab, taxi in taxis[..ride.cab] {
+        if taxi.busy_until > now or sent.any(other => other.cab == cab) { continue }
+        expect not has_room(taxi.cab, party)
+          or now + shift.travel[taxi.place][party.pickup] > ride.picked_up
+      }
+    }
 
     for ride in sent {
       party = shift.parties[ride.party]
@@ -96,4 +119,16 @@ test "every tick of a random shift does what the spec says" (seed: u64) {
 
   expect seen == rides
   expect unserved.all(party => not shift.cabs.any(cab => has_room(cab, shift.parties[party])))
+}
+
+test "every tick of a random shift does what the spec says" (seed: u64) {
+  var rng = random.new(seed)
+  shift = random_shift(edit rng)
+  expect_right_replay(shift, 1 + rng.below(7))
+}
+
+test "so does every tick of a crowded shift, where many plans tie" (seed: u64) {
+  var rng = random.new(seed)
+  shift = crowded_shift(edit rng)
+  expect_right_replay(shift, 1 + rng.below(3))
 }

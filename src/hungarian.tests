@@ -29,6 +29,14 @@ fn expect_best(costs: Costs) {
   expect Set.of(plan.map(pair => pair.party)).size == plan.size
   expect Set.of(plan.map(pair => pair.cab)).size == plan.size
   expect rank_of(costs, plan) == best_rank(costs)
+
+  // No cab is sent in place of an earlier one that's as near and stays idle.
+  for pair in plan {
+    row = costs.rows[pair.party]
+    for cab in 0..pair.cab {
+      expect row[cab] != row[pair.cab] or plan.any(other => other.cab == cab)
+    }
+  }
 }
 
 fn pairs_for(take rows: List<List<Cost?>>) -> List<(Int, Int)> {
@@ -52,16 +60,42 @@ test "a nearer party wins a cab, and an earlier one wins a tie" {
   expect pairs_for([[5, 5], [5, 5], [1, 1]]).map(pair => pair.0) == [0, 2]
 }
 
-test "every 3 by 3 table of two costs and none gets its best plan" {
+test "the latest party is the one to wait, even if it's at the far end of a chain of swaps" {
+  expect pairs_for([[0, 1], [0, none], [0, 1], [0, 0]]) == [(0, 0), (3, 1)]
+}
+
+test "of equally near spare cabs, the first is sent" {
+  expect pairs_for([[7, none, 5, 5, 5]]) == [(0, 2)]
+  expect pairs_for([[5, 5, 5, 5], [5, 5, 5, 5], [5, 5, 5, 5]]) == [(0, 0), (1, 1), (2, 2)]
+
+  // That goes for a party that has had to give up its cab, too.
+  expect pairs_for([[5, 1, 5, 5], [none, 1, none, none]]) == [(0, 0), (1, 1)]
+}
+
+// Other answers would be as good, but they'd change the replay of a dispatcher's old files.
+test "the remaining ties go to the first chain of swaps that's found" {
+  expect pairs_for([[0, 0, 0], [0, 1, 0]]) == [(0, 0), (1, 2)]  // A spare cab comes before a swap.
+  expect pairs_for([[0, 1], [0, 1]]) == [(0, 0), (1, 1)]        // A swap has to gain something.
+
+  // The party in the first cab is the one to move.
+  expect pairs_for([[0, 0, 0], [0, 0, 0], [0, 0, 1]]) == [(0, 2), (1, 1), (2, 0)]
+}
+
+fn expect_every_table_best(party_count: Size, cab_count: Size) {
   choices: List<Cost?> = [none, 0, 1]
-  for code in 0..3.pow(9) {
-    rows = List.filled_by(3, party => {
-      List.filled_by(3, cab => choices[code / 3.pow(3 * party + cab) % 3])
+  for code in 0..3.pow(party_count * cab_count) {
+    rows = List.filled_by(party_count, party => {
+      List.filled_by(cab_count, cab => choices[code / 3.pow(cab_count * party + cab) % 3])
     })
 
-    expect_best(Costs { cab_count: 3, rows })
+    expect_best(Costs { cab_count, rows })
   }
 }
+
+test "every 3 by 3 table of two costs and none gets its best plan" { expect_every_table_best(3, 3) }
+
+// Some ties only go wrong once two parties have to wait, which is rare in a square table.
+test "every 4 by 2 table of two costs and none gets its best plan" { expect_every_table_best(4, 2) }
 
 test "random tables of each shape up to 6 by 6 get their best plans" (seed: u64) {
   var rng = random.new(seed)

@@ -45,3 +45,14 @@ pub fn random_shift(edit rng: random.Rng) -> Shift {
 
   shift_of(travel, cabs, parties.sorted_by(party => party.called))
 }
+
+// Eight parties call almost at once for a few cabs, and every drive takes 0 or 1 second.
+pub fn crowded_shift(edit rng: random.Rng) -> Shift {
+  travel = List.filled_by(5, _ => List.filled_by(5, _ => Seconds(rng.below(2))))
+  cabs = List.filled_by(2 + rng.below(3), _ => cab_at(rng.below(5), 1 + rng.below(2)))
+  parties = List.filled_by(8, _ => {
+    call(Seconds(rng.below(3)), rng.below(5), rng.below(5), 1 + rng.below(2))
+  })
+
+  shift_of(travel, cabs, parties.sorted_by(party => party.called))
+}
