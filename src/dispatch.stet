@@ -31,6 +31,8 @@ pub fn replay(shift: Shift, step: Step) -> List<Ride> {
     if rules.is_tick(time, step) { rules.is_best_at(shift, result, time) }
   }
 
+  claim rules.is_in_order(shift, result)
+
   // None of the harms happens.
   claim rules.everyone_fits(shift, result) and rules.times_run_forward(shift, result)
   claim rules.nothing_is_double_booked(result) and rules.nobody_is_forgotten(shift, result)
@@ -47,6 +49,7 @@ pub fn replay(shift: Shift, step: Step) -> List<Ride> {
 
     // Those rides are right for every tick before this one.
     invariant rules.is_tick(now, step) and is_right_before(shift, step, dispatcher.rides, now)
+    invariant rules.is_in_order(shift, dispatcher.rides)
 
     dispatcher.take_calls(shift, now)
     round = dispatcher.best_round(shift, now)
@@ -80,7 +83,7 @@ fn Dispatcher.take_calls(edit self, shift: Shift, now: Int) {
 fn Dispatcher.best_round(self, shift: Shift, now: Int) -> List<Ride> {
   proved require @knows_cabs(shift), @knows_parties(shift)
   proved require @has_no_call_after(shift, now), @has_every_call(shift, now)
-  claim rules.is_best_round(shift, @rides, now, result)
+  claim rules.is_best_round(shift, @rides, now, result) and rules.is_in_order(shift, result)
 
   free = @free_cabs(now)
   if free.is_empty() { return [] }

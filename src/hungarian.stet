@@ -31,6 +31,8 @@ const unreached = Int.max_value()
 // Returns the best plan, in order of party, and the prices that show it to be the best. If several
 // plans are equally good, it's one that serves the earliest parties.
 pub fn search(costs: Costs) -> (List<Pair>, Prices) {
+  claim plans.is_in_order(result.0)
+
   party_count = costs.rows.size
   var state = Search {
     prices: Prices {

@@ -33,6 +33,12 @@ pub spec fn is_plan(costs: Costs, plan: [Pair]) -> Bool {
   is_one_to_one(plan) and every pair in plan { cost_of(costs, pair) is not none }
 }
 
+pub spec fn is_in_order(plan: [Pair]) -> Bool {
+  every i in 0..plan.size {
+    every j in 0..i { plan[j].party < plan[i].party }
+  }
+}
+
 // `plan` serves more parties than `other`, or as many at no more cost.
 pub spec fn is_as_good(costs: Costs, plan: [Pair], other: [Pair]) -> Bool {
   plan.size > other.size
@@ -41,7 +47,7 @@ pub spec fn is_as_good(costs: Costs, plan: [Pair], other: [Pair]) -> Bool {
 
 // The search isn't proved, so its answer is checked on every call, by a check that is.
 pub fn best_plan(costs: Costs) -> List<Pair> {
-  claim is_plan(costs, result)
+  claim is_plan(costs, result) and is_in_order(result)
   claim every other: List<Pair> {
     if is_plan(costs, other) { is_as_good(costs, result, other) }
   }

@@ -104,6 +104,21 @@ pub spec fn is_best_at(shift: Shift, rides: [Ride], time: Int) -> Bool {
 
 pub spec fn is_tick(time: Int, step: Int) -> Bool { step > 0 and time >= 0 and time % step == 0 }
 
+// The rides are in order of tick, then of call, and then of their parties' positions.
+pub spec fn is_in_order(shift: Shift, rides: [Ride]) -> Bool {
+  every at, ride in rides {
+    every earlier in rides[..at] {
+      earlier.sent < ride.sent
+        or (earlier.sent == ride.sent and called_first(shift, earlier.party, ride.party))
+    }
+  }
+}
+
+pub spec fn called_first(shift: Shift, party: Int, other: Int) -> Bool {
+  0 <= party < other < shift.parties.size
+    and shift.parties[party].called <= shift.parties[other].called
+}
+
 // The harms that must never happen. They're worded without the rules above, in case those are
 // wrong.
 
