@@ -4,12 +4,50 @@
 // price, so that no pair earns more than its two prices. Then no plan earns more than all the
 // prices together, and a plan that earns exactly that can't be beaten. If the reward is large
 // enough, earning the most means serving the most parties, and then costing the least.
-import ./plans { Cost, Costs, Pair, cost_of, is_as_good, is_one_to_one, is_plan, total_cost }
+import ./plans {
+  Cost, Costs, Pair, cost_at, cost_of, is_allowed, is_as_good, is_one_to_one, is_plan, total_cost,
+}
 
 pub data Prices { reward: Int, parties: List<Int>, cabs: List<Int> }
 
 // The reward at which one party outweighs the costs of a plan with one more pair than this.
 pub fn reward_for(pair_count: Size) -> Int { (Int(Cost.max_value()) + 1) * (pair_count + 1) }
+
+pub spec fn Prices.fit(self, costs: Costs) -> Bool {
+  @parties.size == costs.rows.size and @cabs.size == costs.cab_count
+}
+
+pub spec fn Prices.are_in_range(self) -> Bool {
+  (every price in @parties { 0 <= price <= @reward })
+    and every price in @cabs { 0 <= price <= @reward }
+}
+
+pub spec fn Prices.of_party(self, party: Int) -> Int { @parties.get(party) else 0 }
+pub spec fn Prices.of_cab(self, cab: Int) -> Int { @cabs.get(cab) else 0 }
+
+// The amount by which a pair's two prices exceed what it would earn.
+pub spec fn Prices.slack(self, costs: Costs, party: Int, cab: Int) -> Int {
+  @of_party(party) + @of_cab(cab) + cost_at(costs, party, cab) - @reward
+}
+
+pub spec fn Prices.is_tight(self, costs: Costs, party: Int, cab: Int) -> Bool {
+  is_allowed(costs, party, cab) and @slack(costs, party, cab) == 0
+}
+
+// What a search has to find. No slack is negative, the plan's pairs have none, and whatever isn't
+// in the plan has a price of 0.
+pub spec fn Prices.support(self, costs: Costs, plan: [Pair]) -> Bool {
+  is_plan(costs, plan)
+    and @are_in_range()
+    and covers(costs, @reward, @parties, @cabs)
+    and (every pair in plan { @is_tight(costs, pair.party, pair.cab) })
+    and (every party, price in @parties {
+      price == 0 or any pair in plan { pair.party == party }
+    })
+    and every cab, price in @cabs {
+      price == 0 or any pair in plan { pair.cab == cab }
+    }
+}
 
 pub fn shows_best(costs: Costs, plan: [Pair], prices: Prices) -> Bool {
   claim if result { is_plan(costs, plan) }

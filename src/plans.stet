@@ -16,6 +16,15 @@ pub spec fn cost_of(costs: Costs, pair: Pair) -> Cost? {
   try (try costs.rows.get(pair.party)).get(pair.cab)
 }
 
+pub spec fn is_allowed(costs: Costs, party: Int, cab: Int) -> Bool {
+  0 <= party < costs.rows.size and 0 <= cab < costs.cab_count and costs.rows[party][cab] is not none
+}
+
+// This is 0 for a pair that isn't allowed.
+pub spec fn cost_at(costs: Costs, party: Int, cab: Int) -> Int {
+  if is_allowed(costs, party, cab) { Int(costs.rows[party][cab] else 0) } else { 0 }
+}
+
 pub spec fn total_cost(costs: Costs, plan: [Pair]) -> Int {
   plan.sum(pair => Int(cost_of(costs, pair) else 0))
 }
