@@ -27,6 +27,8 @@
 - Travel times are used as written. They may differ by direction, a place's time to itself may be
   more than 0, and no shortcut through a third place is looked for. No cell may be empty.
 - Travel times, call times and the tick are at most 4,294,967,295 seconds.
+- A shift has at most 500,000,000 requests, so that no time or total can overflow. A longer file is
+  refused.
 - Names are case-sensitive, and spaces around a cell are dropped. A name that's empty, has a control
   character or is listed twice is refused, and so is a party that needs no seat and no wheelchair
   space.

@@ -13,6 +13,10 @@ pub data Prices { reward: Int, parties: List<Int>, cabs: List<Int> }
 // The reward at which one party outweighs the costs of a plan with one more pair than this.
 pub fn reward_for(pair_count: Size) -> Int { (Int(Cost.max_value()) + 1) * (pair_count + 1) }
 
+pub spec fn outweighs(reward: Int, pair_count: Int) -> Bool {
+  reward >= (Cost.max_value() + 1) * (pair_count + 1)
+}
+
 pub spec fn Prices.fit(self, costs: Costs) -> Bool {
   @parties.size == costs.rows.size and @cabs.size == costs.cab_count
 }
@@ -57,7 +61,13 @@ pub fn shows_best(costs: Costs, plan: [Pair], prices: Prices) -> Bool {
     }
   }
 
+  // It passes what a search should find.
+  claim if prices.support(costs, plan) and outweighs(prices.reward, plan.size) { result }
+  claim never panics
+
+  proof if prices.support(costs, plan) { earns_all_the_prices(costs, plan, prices) }
   cost = checked_cost(costs, plan) else return false
+  proof plans.size_is_limited(costs, plan)
   if prices.reward < reward_for(plan.size) or not covers_every_pair(costs, prices) { return false }
   earnings = i128(prices.reward) * plan.size - cost
   if earnings != total(prices.parties) + total(prices.cabs) { return false }
@@ -75,10 +85,13 @@ pub fn shows_best(costs: Costs, plan: [Pair], prices: Prices) -> Bool {
 // Returns the plan's cost, or none if it has a forbidden pair, or has a party or a cab twice.
 fn checked_cost(costs: Costs, plan: [Pair]) -> Int? {
   claim if result is some(cost) { is_plan(costs, plan) and cost == total_cost(costs, plan) }
+  claim if is_plan(costs, plan) { result is not none }
 
   var is_served = List.filled(costs.rows.size, false), is_sent = List.filled(costs.cab_count, false)
   var cost = 0
   for pair in plan {
+    invariant 0 <= cost <= Cost.max_value() * is_served.count_of(true)
+
     row = try costs.rows.get(pair.party)
     cost += try (try row.get(pair.cab))
     if is_served[pair.party] or is_sent[pair.cab] { return none }
@@ -103,14 +116,14 @@ spec fn covers(costs: Costs, reward: Int, parties: [Int], cabs: [Int]) -> Bool {
 }
 
 fn covers_every_pair(costs: Costs, prices: Prices) -> Bool {
-  claim if result { covers(costs, prices.reward, prices.parties, prices.cabs) }
+  claim result == covers(costs, prices.reward, prices.parties, prices.cabs)
 
   if prices.parties.size != costs.rows.size or prices.cabs.size != costs.cab_count { return false }
   if prices.parties.any(price => price < 0) or prices.cabs.any(price => price < 0) { return false }
   for party, row in costs.rows {
     for cab, allowed in row {
       cost = allowed else continue
-      if prices.reward - cost > prices.parties[party] + prices.cabs[cab] { return false }
+      if prices.reward - cost - prices.parties[party] > prices.cabs[cab] { return false }
     }
   }
 
@@ -156,8 +169,39 @@ proof fn each_price_counts_once(plan: [Pair], parties: [Int], cabs: [Int]) {
   }
 }
 
+proof fn earns_all_the_prices(costs: Costs, plan: [Pair], prices: Prices) {
+  require prices.support(costs, plan)
+  claim prices.reward * plan.size - total_cost(costs, plan)
+    == prices.parties.sum() + prices.cabs.sum()
+
+  no_price_is_left_over(plan, prices.parties, prices.cabs)
+}
+
+// The induction is that of `each_price_counts_once`.
+proof fn no_price_is_left_over(plan: [Pair], parties: [Int], cabs: [Int]) {
+  require is_one_to_one(plan)
+  require every pair in plan { pair.party < parties.size and pair.cab < cabs.size }
+  require every party, price in parties {
+    price == 0 or any pair in plan { pair.party == party }
+  }
+
+  require every cab, price in cabs {
+    price == 0 or any pair in plan { pair.cab == cab }
+  }
+
+  claim plan.sum(pair => price_of(pair, parties, cabs)) == parties.sum() + cabs.sum()
+  decreases plan.size
+
+  if plan.last() is some(last) {
+    rest = plan[..plan.size - 1]
+    other_parties = parties.with_item_at(last.party, 0)
+    other_cabs = cabs.with_item_at(last.cab, 0)
+    no_price_is_left_over(rest, other_parties, other_cabs)
+  }
+}
+
 proof fn earning_more_is_better(costs: Costs, plan: [Pair], other: [Pair], reward: Int) {
-  require reward >= (Cost.max_value() + 1) * (plan.size + 1)
+  require outweighs(reward, plan.size)
   require reward * other.size - total_cost(costs, other)
     <= reward * plan.size - total_cost(costs, plan)
   claim is_as_good(costs, plan, other)

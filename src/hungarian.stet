@@ -37,8 +37,9 @@ const unreached = Int.max_value()
 // plans are equally good, it's one that serves the earliest parties.
 pub fn search(costs: Costs) -> (List<Pair>, Prices) {
   claim plans.is_in_order(result.0)
-  claim result.1.support(costs, result.0)
+  claim result.1.support(costs, result.0) and certificate.outweighs(result.1.reward, result.0.size)
   claim terminates
+  claim never panics
 
   party_count = costs.rows.size
   reward = reward_for(min(party_count, costs.cab_count))
@@ -73,7 +74,9 @@ pub fn search(costs: Costs) -> (List<Pair>, Prices) {
     state.swap_along(chains, ending, proof_only(costs), proof_only(party))
   }
 
-  (pairs_in(state.cab_of), state.prices)
+  plan = pairs_in(state.cab_of)
+  proof plans.size_is_limited(costs, plan)
+  (plan, state.prices)
 }
 
 fn pairs_in(cab_of: [Size?]) -> List<Pair> {

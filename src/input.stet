@@ -1,7 +1,7 @@
 // Reads the dispatcher's three files. Each function fails with the first `sheet.Mistake` it finds.
 import ./clock
 import ./sheet { Column, Row, Sheet }
-import ./shift { Cab, Party, Place, Seconds, Shift }
+import ./shift { Cab, Party, Place, Seconds, Shift, max_parties }
 
 // Numbers the names in one column or header, from 0.
 type Names { numbers: Map<Text, Size> = Map() }
@@ -67,7 +67,7 @@ pub fn TravelTable.read_cabs(self, text: Str) -> List<Cab> {
   })
 }
 
-pub fn TravelTable.read_requests(self, text: Str) -> List<Party> {
+pub fn TravelTable.read_requests(self, text: Str, limit: Size = max_parties) -> List<Party> {
   table = Sheet.read(text)
   name = table.column("party")
   called = table.column("called")
@@ -75,6 +75,10 @@ pub fn TravelTable.read_requests(self, text: Str) -> List<Party> {
   destination = table.column("destination")
   seats = table.column("seats")
   wheelchairs = table.column("wheelchairs")
+
+  if table.rows.get(limit) is some(row) {
+    fail row.mistake("a shift can have at most {limit.with_noun("request")}")
+  }
 
   var names = Names {}
   table.rows.map(row => {

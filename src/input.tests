@@ -62,6 +62,16 @@ test "mistakes in the requests" {
     == "2: a party needs at least one seat or wheelchair space"
 }
 
+test "a request past the limit is refused" {
+  table = read_travel(travel)
+  two = request_header + "p,8:00,A,B,1,0\nq,8:00,A,B,1,0\n"
+  expect table.read_requests(two, limit: 2).size == 2
+  expect table.read_requests(two + "r,8:00,A,B,1,0\n", limit: 2) fails Mistake {
+    line: 4,
+    message: "a shift can have at most 2 requests",
+  }
+}
+
 test "a damaged file is read or refused, and never panics" (which: u8, at: u8, new_char: Char?) {
   var files: List<Text> = [travel, cab_header + "x,A,4,1\n", request_header + "p,8:00,A,B,1,0\n"]
   edit file = files[which % 3]

@@ -2,13 +2,14 @@
 // to solve it.
 import ./certificate
 import ./hungarian
+import ./shift { max_parties }
 
 pub type Cost = u32
 
 // `rows[party][cab]` is the cost of sending that cab to that party, or none if it mustn't be sent.
 // Parties that have waited longer come first.
 pub data Costs { cab_count: Size, rows: List<List<Cost?>> }
-  where every row in rows { row.size == cab_count }
+  where rows.size <= max_parties, every row in rows { row.size == cab_count }
 
 pub data Pair { party: Size, cab: Size }
 
@@ -42,6 +43,14 @@ pub spec fn is_plan(costs: Costs, plan: [Pair]) -> Bool {
   is_one_to_one(plan) and every pair in plan { cost_of(costs, pair) is not none }
 }
 
+pub proof fn size_is_limited(costs: Costs, plan: [Pair]) {
+  require is_plan(costs, plan)
+  claim plan.size <= costs.rows.size and plan.size <= costs.cab_count
+
+  pigeonhole_in_range(plan, pair => pair.party, 0, costs.rows.size)
+  pigeonhole_in_range(plan, pair => pair.cab, 0, costs.cab_count)
+}
+
 pub spec fn is_in_order(plan: [Pair]) -> Bool {
   every i in 0..plan.size {
     every j in 0..i { plan[j].party < plan[i].party }
@@ -54,12 +63,15 @@ pub spec fn is_as_good(costs: Costs, plan: [Pair], other: [Pair]) -> Bool {
     or (plan.size == other.size and total_cost(costs, plan) <= total_cost(costs, other))
 }
 
-// The search isn't proved, so its answer is checked on every call, by a check that is.
+// The search's answer is checked on every call, and is proved always to pass.
 pub fn best_plan(costs: Costs) -> List<Pair> {
   claim is_plan(costs, result) and is_in_order(result)
   claim every other: List<Pair> {
     if is_plan(costs, other) { is_as_good(costs, result, other) }
   }
+
+  claim terminates
+  claim never panics
 
   (plan, prices) = hungarian.search(costs)
   if not certificate.shows_best(costs, plan, prices) { panic("the search missed the best plan") }

@@ -3,6 +3,9 @@
 // A travel time, or a call's time since the midnight before the shift.
 pub type Seconds = u32
 
+// With no more than this many, every time and price fits in an Int, however long the drives are.
+pub const max_parties = 500_000_000
+
 // A position in `Shift.places`.
 pub type Place = Size
 
@@ -25,6 +28,7 @@ pub data Shift {
   parties: List<Party>,
 }
   where travel.size == places.size and every row in travel { row.size == places.size },
+    parties.size <= max_parties,
     every cab in cabs { cab.start < places.size },
     every party in parties {
       party.pickup < places.size and party.destination < places.size
