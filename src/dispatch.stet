@@ -25,6 +25,10 @@ type Dispatcher {
 
 // Returns the shift's rides, in order of tick and then of call.
 pub fn replay(shift: Shift, step: Step) -> List<Ride> {
+  // Every replay finishes.
+  claim terminates
+  claim never panics
+
   // Cabs are only sent at ticks, and every tick gets a best round, even one that the loop skips.
   claim every ride in result { rules.is_tick(ride.sent, step) }
   claim every time: Int {
@@ -51,6 +55,11 @@ pub fn replay(shift: Shift, step: Step) -> List<Ride> {
     invariant rules.is_tick(now, step) and is_right_before(shift, step, dispatcher.rides, now)
     invariant rules.is_in_order(shift, dispatcher.rides)
 
+    // Time only moves on, and each ride takes it a limited way.
+    invariant is_within_horizon(dispatcher.rides) and now <= horizon(dispatcher.rides.size) + step
+    decreases horizon(shift.parties.size) + step - now
+
+    proof no_more_rides_than_parties(shift, dispatcher.rides)
     dispatcher.take_calls(shift, now)
     round = dispatcher.best_round(shift, now)
     if not round.is_empty() {
@@ -83,7 +92,9 @@ fn Dispatcher.take_calls(edit self, shift: Shift, now: Int) {
 fn Dispatcher.best_round(self, shift: Shift, now: Int) -> List<Ride> {
   proved require @knows_cabs(shift), @knows_parties(shift)
   proved require @has_no_call_after(shift, now), @has_every_call(shift, now)
+  proved require now + 2 * Seconds.max_value() <= Int.max_value()
   claim rules.is_best_round(shift, @rides, now, result) and rules.is_in_order(shift, result)
+  claim never panics
 
   free = @free_cabs(now)
   if free.is_empty() { return [] }
@@ -134,9 +145,12 @@ fn Dispatcher.free_cabs(self, now: Int) -> List<Size> {
 
 // Has a row for each waiting party, and a column for each free cab.
 fn Dispatcher.pickup_times(self, shift: Shift, free: [Size]) -> Costs {
-  proved require @knows_cabs(shift)
+  proved require @knows_cabs(shift), @knows_parties(shift)
+  proved require every cab in free { cab < shift.cabs.size }
   claim has_pickup_times(shift, @rides, @waiting, free, result)
+  claim never panics
 
+  proof pigeonhole_in_range(@waiting, party => party, 0, shift.parties.size)
   rows = @waiting.map(party => free.map(cab => @pickup_time(shift, party, cab)))
   Costs { cab_count: free.size, rows }
 }

@@ -187,3 +187,17 @@ proof fn last_tick_leaves_nobody(shift: Shift, rides: [Ride], now: Int) {
     prove not rules.is_option(shift, rides, now, [Pair { party, cab }])
   }
 }
+
+// No call or drop-off is later than this, after so many rides. Each can add a tick and two drives.
+spec fn horizon(ride_count: Int) -> Int { Seconds.max_value() * (1 + 3 * ride_count) }
+
+spec fn is_within_horizon(rides: [Ride]) -> Bool {
+  every ride in rides { ride.dropped_off <= horizon(rides.size) }
+}
+
+proof fn no_more_rides_than_parties(shift: Shift, rides: [Ride]) {
+  require is_harmless(shift, rides)
+  claim rides.size <= shift.parties.size
+
+  pigeonhole_in_range(rides, ride => ride.party, 0, shift.parties.size)
+}

@@ -42,6 +42,19 @@ test "--tick sets when cabs are sent, and a shift may run past midnight" with sc
   })
 }
 
+test "the latest calls, the longest drives and the longest tick" with scenarios {
+  with_example(() => {
+    write_file("travel", "from,A\nA,4294967295\n")
+    write_file("cabs", "cab,start,seats,wheelchairs\nx,A,1,0\n")
+    write_file("requests", request_header + "p,1193046:28:15,A,A,1,0\nq,1193046:28:15,A,A,1,0\n")
+    expect run_command("cabs requests travel --tick 4294967295").stdout.lines()[4..] == [
+      "Served 2 of 2 parties.",
+      "Total time to pickups: 2386092:56:30",
+      "Longest wait: 3579139:24:45 (q)",
+    ]
+  })
+}
+
 test "a shift with no requests" with scenarios {
   with_example(() => {
     write_file("requests", request_header)

@@ -27,6 +27,8 @@ pub spec fn busy_until(earlier: [Ride], cab: Int) -> Int {
     if ride.cab == cab { ride.dropped_off <= result }
   }
 
+  claim result == 0 or any ride in earlier { ride.dropped_off == result }
+
   last = earlier.last() else return 0
   before = busy_until(earlier[..earlier.size - 1], cab)
   if last.cab == cab { max(before, last.dropped_off) } else { before }
