@@ -102,6 +102,7 @@ fn Dispatcher.best_round(self, shift: Shift, now: Int) -> List<Ride> {
   costs = @pickup_times(shift, free)
   plan = plans.best_plan(costs)
   round = plan.map(pair => @ride_for(shift, @waiting[pair.party], free[pair.cab], now))
+  proof first_columns_are_first_cabs(shift, @rides, now, @waiting, free, costs, plan, round)
   proof best_plan_is_best_round(shift, @rides, now, @waiting, free, costs, plan, round)
   round
 }

@@ -59,6 +59,56 @@ spec fn has_pickup_times(
   }
 }
 
+// The round is the plan, renumbered by party and cab.
+spec fn carries_out(
+  waiting: [Size],
+  free: [Size],
+  costs: Costs,
+  plan: [Pair],
+  round: [Ride],
+) -> Bool {
+  round.size == plan.size and every at, ride in round {
+    waiting.get(plan[at].party) == ride.party
+      and free.get(plan[at].cab) == ride.cab
+      and ride.picked_up - ride.sent == Int(plans.cost_of(costs, plan[at]) else 0)
+  }
+}
+
+proof fn first_columns_are_first_cabs(
+  shift: Shift,
+  earlier: [Ride],
+  now: Int,
+  waiting: [Size],
+  free: [Size],
+  costs: Costs,
+  plan: [Pair],
+  round: [Ride],
+) {
+  require has_pickup_times(shift, earlier, waiting, free, costs), is_rising(free)
+  require every cab: Size {
+    if cab < shift.cabs.size and rules.busy_until(earlier, cab) <= now { free.has(cab) }
+  }
+
+  require plans.favors_first_cabs(costs, plan), carries_out(waiting, free, costs, plan, round)
+  require every ride in round { ride.sent == now }
+  claim rules.favors_first_cabs(shift, earlier, now, round)
+
+  prove every at, ride in round {
+    every cab in 0..ride.cab {
+      if rules.may_send(shift, earlier, now, cab, ride.party)
+          and rules.time_to_reach(shift, earlier, cab, ride.party) <= ride.picked_up - now {
+        any other in round { other.cab == cab }
+      }
+    }
+  } by {
+    column = free.find(cab) else 0
+    prove free.get(column) == cab and column < plan[at].cab
+    prove plans.is_as_near(costs, plan[at].party, column, plan[at].cab)
+    taken = plan.find_where(pair => pair.cab == column) else 0
+    prove round[taken].cab == cab
+  }
+}
+
 // Every option is a plan for the table of pickup times, once it's renumbered by row and column.
 proof fn best_plan_is_best_round(
   shift: Shift,
@@ -84,11 +134,8 @@ proof fn best_plan_is_best_round(
   }
 
   require rules.is_round(shift, earlier, now, round)
-  require round.size == plan.size
-  require every at, ride in round {
-    ride.picked_up - ride.sent == Int(plans.cost_of(costs, plan[at]) else 0)
-  }
-
+  require rules.favors_first_cabs(shift, earlier, now, round)
+  require carries_out(waiting, free, costs, plan, round)
   claim rules.is_best_round(shift, earlier, now, round)
 
   prove every option: List<Pair> {

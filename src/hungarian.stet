@@ -4,7 +4,7 @@
 // Serving a party earns a reward, less the cost of its cab. The reward is so large that one more
 // party outweighs any costs, so the plan that earns the most is the one that we want. Parties join
 // one at a time, and each sets off the cheapest chain of swaps that makes room for it.
-part hungarian_proofs
+part hungarian_proofs, hungarian_ties
 
 import ./certificate { Prices, reward_for }
 import ./plans { Cost, Costs, Pair, is_allowed }
@@ -37,6 +37,7 @@ const unreached = Int.max_value()
 // plans are equally good, it's one that serves the earliest parties.
 pub fn search(costs: Costs) -> (List<Pair>, Prices) {
   claim plans.is_in_order(result.0)
+  claim plans.favors_first_cabs(costs, result.0)
   claim result.1.support(costs, result.0) and certificate.outweighs(result.1.reward, result.0.size)
   claim terminates
   claim never panics
@@ -60,7 +61,7 @@ pub fn search(costs: Costs) -> (List<Pair>, Prices) {
   }
 
   for party in 0..party_count {
-    invariant state.is_solved(costs, party)
+    invariant state.is_solved(costs, party) and state.favors_first_cabs(costs)
     invariant state.prices.reward == reward
     invariant chains.lengths.size == costs.cab_count
       and chains.takers.size == costs.cab_count
@@ -107,6 +108,7 @@ fn Search.find_shortest_chain(
     and chains.is_settled.size == costs.cab_count
   claim @is_shortest(costs, chains, newcomer, result.1)
   claim @is_ending(chains, newcomer, result.0, result.1)
+  claim @takes_first_cabs(costs, chains, result.0)
   claim terminates
 
   chains.lengths.fill(unreached)
@@ -119,6 +121,7 @@ fn Search.find_shortest_chain(
     invariant @leads_back(chains, newcomer)
     invariant @adds_up(costs, chains)
     invariant @is_settled_to(chains, length)
+    invariant @takes_first_cabs(costs, chains, :left_out(left_out))
     invariant every cab, turn in chains.turns {
       if chains.is_settled[cab] { turn < chains.settled_count() } else { turn == costs.cab_count }
     }
@@ -147,6 +150,8 @@ fn Search.find_shortest_chain(
 
     cab = @extend_chains(costs.rows[party], party, length, edit chains) else break
     length = chains.lengths[cab]
+    prove @has_tried(costs, chains, chains.takers[cab])
+    prove @skips_no_spare(costs, chains.takers[cab], cab)
 
     // A chain of equal length might still leave out a later party, but none is after the newcomer.
     if length > left_out_length or (length == left_out_length and left_out == newcomer) { break }
@@ -254,7 +259,8 @@ fn Search.swap_along(
   newcomer: ProofOnly<Size>,
 ) {
   proved require @may_swap(costs, chains, newcomer, ending)
-  claim @is_solved(costs, newcomer + 1)
+  proved require @favors_first_cabs(costs), @takes_first_cabs(costs, chains, ending)
+  claim @is_solved(costs, newcomer + 1) and @favors_first_cabs(costs)
   claim terminates
 
   var released: Size? = match ending {
@@ -265,7 +271,11 @@ fn Search.swap_along(
   while released is some(cab) {
     invariant @fits(costs)
     invariant @is_paired(released)
-    invariant @has_tight_pairs(costs, newcomer + 1)
+    invariant every other, holder in @party_of {
+      if holder is none { (old @party_of)[other] is none }
+    }
+
+    invariant @has_tight_pairs(costs, newcomer + 1) and @favors_first_cabs(costs)
     invariant @has_free_leftovers(if released is none { none } else { newcomer }, released)
 
     // The rest of the chain is as it was.

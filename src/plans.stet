@@ -63,6 +63,21 @@ pub spec fn is_as_good(costs: Costs, plan: [Pair], other: [Pair]) -> Bool {
     or (plan.size == other.size and total_cost(costs, plan) <= total_cost(costs, other))
 }
 
+// Any earlier cab that a party could have had costs more than its own, or has another party.
+pub spec fn favors_first_cabs(costs: Costs, plan: [Pair]) -> Bool {
+  every pair in plan {
+    every cab in 0..pair.cab {
+      if is_as_near(costs, pair.party, cab, pair.cab) {
+        any other in plan { other.cab == cab }
+      }
+    }
+  }
+}
+
+pub spec fn is_as_near(costs: Costs, party: Int, cab: Int, other: Int) -> Bool {
+  is_allowed(costs, party, cab) and cost_at(costs, party, cab) <= cost_at(costs, party, other)
+}
+
 // The search's answer is checked on every call, and is proved always to pass.
 pub fn best_plan(costs: Costs) -> List<Pair> {
   claim is_plan(costs, result) and is_in_order(result)
@@ -70,6 +85,7 @@ pub fn best_plan(costs: Costs) -> List<Pair> {
     if is_plan(costs, other) { is_as_good(costs, result, other) }
   }
 
+  claim favors_first_cabs(costs, result)
   claim terminates
   claim never panics
 

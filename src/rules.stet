@@ -88,10 +88,25 @@ pub spec fn is_no_worse(shift: Shift, earlier: [Ride], round: [Ride], option: [P
   round.size > option.size or (round.size == option.size and round_time <= option_time)
 }
 
-pub spec fn is_best_round(shift: Shift, earlier: [Ride], now: Int, round: [Ride]) -> Bool {
-  is_round(shift, earlier, now, round) and every option: List<Pair> {
-    if is_option(shift, earlier, now, option) { is_no_worse(shift, earlier, round, option) }
+// No cab is sent to a party while an earlier one in the list, that could go and is as near, stays
+// idle.
+pub spec fn favors_first_cabs(shift: Shift, earlier: [Ride], now: Int, round: [Ride]) -> Bool {
+  every ride in round {
+    every cab in 0..ride.cab {
+      if may_send(shift, earlier, now, cab, ride.party)
+          and time_to_reach(shift, earlier, cab, ride.party) <= ride.picked_up - now {
+        any other in round { other.cab == cab }
+      }
+    }
   }
+}
+
+pub spec fn is_best_round(shift: Shift, earlier: [Ride], now: Int, round: [Ride]) -> Bool {
+  is_round(shift, earlier, now, round)
+    and favors_first_cabs(shift, earlier, now, round)
+    and every option: List<Pair> {
+      if is_option(shift, earlier, now, option) { is_no_worse(shift, earlier, round, option) }
+    }
 }
 
 // The rides that were sent at this time are a best round, given those that were sent before it.
