@@ -149,12 +149,12 @@ proof fn earns_at_most_the_prices(
   each_price_counts_once(plan, parties, cabs)
 }
 
-spec fn price_of(pair: Pair, parties: [Int], cabs: [Int]) -> Int {
+pub spec fn price_of(pair: Pair, parties: [Int], cabs: [Int]) -> Int {
   (parties.get(pair.party) else 0) + (cabs.get(pair.cab) else 0)
 }
 
 // The induction takes off the last pair, and sets its prices to 0, which no other pair notices.
-proof fn each_price_counts_once(plan: [Pair], parties: [Int], cabs: [Int]) {
+pub proof fn each_price_counts_once(plan: [Pair], parties: [Int], cabs: [Int]) {
   require is_one_to_one(plan)
   require every pair in plan { pair.party < parties.size and pair.cab < cabs.size }
   require every price in parties { price >= 0 }, every price in cabs { price >= 0 }
@@ -178,7 +178,7 @@ proof fn earns_all_the_prices(costs: Costs, plan: [Pair], prices: Prices) {
 }
 
 // The induction is that of `each_price_counts_once`.
-proof fn no_price_is_left_over(plan: [Pair], parties: [Int], cabs: [Int]) {
+pub proof fn no_price_is_left_over(plan: [Pair], parties: [Int], cabs: [Int]) {
   require is_one_to_one(plan)
   require every pair in plan { pair.party < parties.size and pair.cab < cabs.size }
   require every party, price in parties {

@@ -8,6 +8,7 @@ part hungarian_proofs, hungarian_ties
 
 import ./certificate { Prices, reward_for }
 import ./plans { Cost, Costs, Pair, is_allowed }
+import ./reach { Reach }
 
 // The prices are as certificate.stet describes. The amount by which a pair's two prices exceed what
 // it would earn is its slack. A pair that's in the plan has no slack, and whatever isn't in the
@@ -16,6 +17,7 @@ type Search {
   prices: Prices,
   cab_of: List<Size?>,    // by party
   party_of: List<Size?>,  // by cab
+  reach: ProofOnly<Reach>,
 }
 
 // The cheapest chains of swaps that start at a new party. A chain's length is its total slack.
@@ -37,7 +39,7 @@ const unreached = Int.max_value()
 // plans are equally good, it's one that serves the earliest parties.
 pub fn search(costs: Costs) -> (List<Pair>, Prices) {
   claim plans.is_in_order(result.0)
-  claim plans.favors_first_cabs(costs, result.0)
+  claim plans.favors_first_parties(costs, result.0) and plans.favors_first_cabs(costs, result.0)
   claim result.1.support(costs, result.0) and certificate.outweighs(result.1.reward, result.0.size)
   claim terminates
   claim never panics
@@ -52,6 +54,7 @@ pub fn search(costs: Costs) -> (List<Pair>, Prices) {
     },
     cab_of: List.filled(party_count, none),
     party_of: List.filled(costs.cab_count, none),
+    reach: proof_only(Reach { parties: range_list(0, party_count), cabs: [] }),
   }
 
   var chains = Chains {
@@ -62,6 +65,7 @@ pub fn search(costs: Costs) -> (List<Pair>, Prices) {
 
   for party in 0..party_count {
     invariant state.is_solved(costs, party) and state.favors_first_cabs(costs)
+    invariant state.knows_reach(costs, party, party)
     invariant state.prices.reward == reward
     invariant chains.lengths.size == costs.cab_count
       and chains.takers.size == costs.cab_count
@@ -72,11 +76,18 @@ pub fn search(costs: Costs) -> (List<Pair>, Prices) {
     spec before = state
     state.adjust_prices(party, chains, length)
     proof repricing_clears_the_chain(costs, before, state, chains, party, ending, length)
+    state.reach = proof_only(before.reach_after(chains, party, ending, length))
+    proof repricing_keeps_reach(costs, before, state, chains, party, ending, length)
+
     state.swap_along(chains, ending, proof_only(costs), proof_only(party))
+    spec swapped = state
+    state.reach = proof_only(swapped.reach_for_next(party + 1))
+    proof spare_cabs_stay_out_of_reach(costs, swapped, state, party + 1)
   }
 
   plan = pairs_in(state.cab_of)
   proof plans.size_is_limited(costs, plan)
+  proof reach.first_parties_are_favored(costs, plan, state.prices, state.reach)
   (plan, state.prices)
 }
 
@@ -109,6 +120,7 @@ fn Search.find_shortest_chain(
   claim @is_shortest(costs, chains, newcomer, result.1)
   claim @is_ending(chains, newcomer, result.0, result.1)
   claim @takes_first_cabs(costs, chains, result.0)
+  claim @leaves_out_latest(chains, newcomer, result.0, result.1)
   claim terminates
 
   chains.lengths.fill(unreached)
@@ -130,7 +142,9 @@ fn Search.find_shortest_chain(
     invariant @is_displaced(chains, newcomer, party) and length == @length_to(chains, party)
     invariant every other in 0..costs.rows.size {
       if other != party and @is_displaced(chains, newcomer, other) {
-        @has_tried(costs, chains, other) and left_out_length <= @length_without(chains, other)
+        @has_tried(costs, chains, other)
+          and left_out_length <= @length_without(chains, other)
+          and (other <= left_out or left_out_length < @length_without(chains, other))
       }
     }
 
@@ -260,7 +274,9 @@ fn Search.swap_along(
 ) {
   proved require @may_swap(costs, chains, newcomer, ending)
   proved require @favors_first_cabs(costs), @takes_first_cabs(costs, chains, ending)
+  proved require @chain_has_one_reach(costs, chains, newcomer, ending)
   claim @is_solved(costs, newcomer + 1) and @favors_first_cabs(costs)
+  claim @knows_reach(costs, newcomer + 1, newcomer)
   claim terminates
 
   var released: Size? = match ending {
@@ -277,6 +293,8 @@ fn Search.swap_along(
 
     invariant @has_tight_pairs(costs, newcomer + 1) and @favors_first_cabs(costs)
     invariant @has_free_leftovers(if released is none { none } else { newcomer }, released)
+    invariant @pairs_share_reach(if released is none { none } else { newcomer })
+    invariant if released is some(next) { @reach.of_cab(next) == ending.reach(newcomer) }
 
     // The rest of the chain is as it was.
     invariant if released is some(next) {

@@ -63,6 +63,24 @@ pub spec fn is_as_good(costs: Costs, plan: [Pair], other: [Pair]) -> Bool {
     or (plan.size == other.size and total_cost(costs, plan) <= total_cost(costs, other))
 }
 
+pub spec fn is_tie(costs: Costs, plan: [Pair], other: [Pair]) -> Bool {
+  plan.size == other.size and total_cost(costs, plan) == total_cost(costs, other)
+}
+
+// How many of the first so many parties the plan serves.
+pub spec fn served_among(first: Int, plan: [Pair]) -> Int { plan.count(pair => pair.party < first) }
+
+// Wherever a line is drawn in the queue, no plan that ties with this one serves more ahead of it.
+pub spec fn favors_first_parties(costs: Costs, plan: [Pair]) -> Bool {
+  every other: List<Pair> {
+    every first in 0..=costs.rows.size {
+      if is_plan(costs, other) and is_tie(costs, plan, other) {
+        served_among(first, other) <= served_among(first, plan)
+      }
+    }
+  }
+}
+
 // Any earlier cab that a party could have had costs more than its own, or has another party.
 pub spec fn favors_first_cabs(costs: Costs, plan: [Pair]) -> Bool {
   every pair in plan {
@@ -85,7 +103,7 @@ pub fn best_plan(costs: Costs) -> List<Pair> {
     if is_plan(costs, other) { is_as_good(costs, result, other) }
   }
 
-  claim favors_first_cabs(costs, result)
+  claim favors_first_parties(costs, result) and favors_first_cabs(costs, result)
   claim terminates
   claim never panics
 
