@@ -133,6 +133,7 @@ proof fn best_plan_is_best_round(
     if plans.is_plan(costs, other) { plans.is_as_good(costs, plan, other) }
   }
 
+  require plans.favors_first_parties(costs, plan), is_rising(waiting)
   require rules.is_round(shift, earlier, now, round)
   require rules.favors_first_cabs(shift, earlier, now, round)
   require carries_out(waiting, free, costs, plan, round)
@@ -159,6 +160,17 @@ proof fn best_plan_is_best_round(
 
     prove plans.total_cost(costs, other)
       == option.sum(pair => rules.time_to_reach(shift, earlier, pair.cab, pair.party))
+
+    prove plans.total_cost(costs, plan) == round.sum(ride => ride.picked_up - ride.sent)
+    if plans.is_tie(costs, plan, other) {
+      prove every first in 0..=shift.parties.size {
+        round.count(ride => ride.party < first) >= option.count(pair => pair.party < first)
+      } by {
+        rows = waiting.find_where(party => party >= first) else waiting.size
+        prove round.count(ride => ride.party < first) == plans.served_among(rows, plan)
+        prove option.count(pair => pair.party < first) == plans.served_among(rows, other)
+      }
+    }
   }
 }
 

@@ -81,11 +81,23 @@ pub spec fn is_option(shift: Shift, earlier: [Ride], now: Int, option: [Pair]) -
     and every pair in option { may_send(shift, earlier, now, pair.cab, pair.party) }
 }
 
-// The round serves more parties than the option, or as many with no more time to the pickups.
+// The round serves more parties than the option, or as many with less time to the pickups, or it
+// ties on both and has the earlier callers.
 pub spec fn is_no_worse(shift: Shift, earlier: [Ride], round: [Ride], option: [Pair]) -> Bool {
+  if round.size != option.size { return round.size > option.size }
+
   round_time = round.sum(ride => ride.picked_up - ride.sent)
   option_time = option.sum(pair => time_to_reach(shift, earlier, pair.cab, pair.party))
-  round.size > option.size or (round.size == option.size and round_time <= option_time)
+  if round_time != option_time { return round_time < option_time }
+
+  favors_first_callers(shift, round, option)
+}
+
+// Wherever a line is drawn in the order of calls, the round serves no fewer ahead of it.
+pub spec fn favors_first_callers(shift: Shift, round: [Ride], option: [Pair]) -> Bool {
+  every first in 0..=shift.parties.size {
+    round.count(ride => ride.party < first) >= option.count(pair => pair.party < first)
+  }
 }
 
 // No cab is sent to a party while an earlier one in the list, that could go and is as near, stays
