@@ -1,5 +1,6 @@
 // Times as a dispatcher writes them. Hours go on past 23, so 25:10 is 01:10 on the next day.
 import ./shift { Seconds }
+import ./wording
 
 // Reads H:MM or H:MM:SS.
 pub fn read(text: Str) -> Seconds? {
@@ -17,11 +18,16 @@ fn sixtieths(digits: Str) -> Int? {
 }
 
 // Writes a time as HH:MM:SS.
-pub fn time(seconds: Int) -> Text { span(seconds).pad_start(8, '0') }
+pub fn time(seconds: Int) -> Text {
+  claim result == wording.time(seconds)
+
+  span(seconds).pad_start(8, '0')
+}
 
 // Writes a length of time as H:MM:SS.
 pub fn span(seconds: Int) -> Text {
   require seconds >= 0
+  claim result == wording.span(seconds)
 
   "{seconds / 3600}:{(seconds / 60 % 60).zero_pad(2)}:{(seconds % 60).zero_pad(2)}"
 }

@@ -2,15 +2,36 @@
 import unicode
 import ./clock
 import ./dispatch { Ride }
+import ./rules
 import ./shift { Shift }
+import ./wording
 
 pub fn text(shift: Shift, rides: [Ride]) -> Text {
-  sections = [assignments(shift, rides), summary(shift, rides), unserved(shift, rides)]
-  sections.filter(section => not section.is_empty()).join("\n")
+  proved require rules.everyone_fits(shift, rides), rules.nobody_is_forgotten(shift, rides)
+  claim result
+    == (if rides.is_empty() {
+      ""
+    } else {
+      unicode.format_table(table_rows(shift, rides), []) + "\n"
+    })
+      + summary(shift, rides)
+      + (if wording.unserved(shift).is_empty() { "" } else { "\n" + wording.unserved(shift) })
+
+  var report = ""
+  if not rides.is_empty() {
+    report = unicode.format_table(table_rows(shift, rides), []) + "\n"
+  }
+
+  report.add(summary(shift, rides))
+  lines = unserved(shift, rides)
+  if not lines.is_empty() { report.add("\n{lines}") }
+  report
 }
 
-fn assignments(shift: Shift, rides: [Ride]) -> Text {
-  if rides.is_empty() { return "" }
+// Returns a header, and then a row for each ride.
+fn table_rows(shift: Shift, rides: [Ride]) -> List<List<Text>> {
+  claim result.size == rides.size + 1
+  claim every at, ride in rides { wording.is_row(shift, ride, result[at + 1]) }
 
   var rows: List<List<Text>> = [
     ["TICK", "PARTY", "CAB", "FROM", "PICKUP", "AT", "DROP-OFF", "AT", "TO PICKUP", "WAITED"],
@@ -31,10 +52,12 @@ fn assignments(shift: Shift, rides: [Ride]) -> Text {
     ])
   }
 
-  unicode.format_table(rows, [])
+  rows
 }
 
 fn summary(shift: Shift, rides: [Ride]) -> Text {
+  claim wording.is_summary(shift, rides, result)
+
   served = "Served {rides.size} of {shift.parties.size.with_noun("party", "parties")}.\n"
   longest = rides.max_by(ride => wait(shift, ride)) else return served
   served
@@ -44,9 +67,14 @@ fn summary(shift: Shift, rides: [Ride]) -> Text {
 
 // A replay only ends with a party unserved if no cab can carry it.
 fn unserved(shift: Shift, rides: [Ride]) -> Text {
+  proved require rules.everyone_fits(shift, rides), rules.nobody_is_forgotten(shift, rides)
+  claim result == wording.unserved(shift)
+
   served = Set.of(rides.map(ride => ride.party))
   var lines = ""
   for at, party in shift.parties {
+    invariant lines == shift.parties[..at].flat_map(other => wording.unserved_line(shift, other))
+
     if served.has(at) { continue }
     seats = party.seats.with_noun("seat", "seats")
     spaces = party.wheelchairs.with_noun("wheelchair space", "wheelchair spaces")

@@ -1,0 +1,81 @@
+// What the report has to say, stated over the shift and its rides. Only claims use these, and they
+// share no function with the code that they judge.
+import ./dispatch { Ride }
+import ./shift { Party, Shift }
+
+pub spec fn span(seconds: Int) -> [u8] {
+  minutes = seconds / 60
+  signed_decimal(minutes / 60)
+    + ":"
+    + zero_padded(minutes % 60, 2)
+    + ":"
+    + zero_padded(seconds % 60, 2)
+}
+
+pub spec fn time(seconds: Int) -> [u8] { span(seconds).pad_start(8, '0') }
+
+pub spec fn waited(shift: Shift, ride: Ride) -> Int {
+  ride.picked_up - (shift.parties.get(ride.party)?.called else 0)
+}
+
+pub spec fn is_row(shift: Shift, ride: Ride, cells: [Text]) -> Bool {
+  cells.size == 10
+    and shift.parties.get(ride.party) is some(party)
+    and shift.cabs.get(ride.cab) is some(cab)
+    and cells[0] == time(ride.sent)
+    and cells[1] == party.name
+    and cells[2] == cab.name
+    and shift.places.get(ride.origin) == cells[3]
+    and shift.places.get(party.pickup) == cells[4]
+    and cells[5] == time(ride.picked_up)
+    and shift.places.get(party.destination) == cells[6]
+    and cells[7] == time(ride.dropped_off)
+    and cells[8] == span(ride.picked_up - ride.sent)
+    and cells[9] == span(waited(shift, ride))
+}
+
+pub spec fn is_summary(shift: Shift, rides: [Ride], text: [u8]) -> Bool {
+  served = "Served "
+    + signed_decimal(rides.size)
+    + " of "
+    + counted(shift.parties.size, "party", "parties")
+    + ".\n"
+  if rides.is_empty() { return text == served }
+
+  total = "Total time to pickups: " + span(rides.sum(ride => ride.picked_up - ride.sent)) + "\n"
+  any longest in rides {
+    (every ride in rides { waited(shift, ride) <= waited(shift, longest) })
+      and shift.parties.get(longest.party) is some(party)
+      and text
+        == served
+          + total
+          + "Longest wait: "
+          + span(waited(shift, longest))
+          + " ("
+          + party.name
+          + ")\n"
+  }
+}
+
+// This goes by the fleet, where the report goes by the rides, so it says that "No cab has" is true.
+pub spec fn unserved(shift: Shift) -> [u8] {
+  shift.parties.flat_map(party => unserved_line(shift, party))
+}
+
+pub spec fn unserved_line(shift: Shift, party: Party) -> [u8] {
+  if shift.cabs.any(cab => cab.seats >= party.seats and cab.wheelchairs >= party.wheelchairs) {
+    return []
+  }
+
+  "Not served: "
+    + party.name
+    + ". No cab has "
+    + counted(party.seats, "seat", "seats")
+    + " and "
+    + counted(party.wheelchairs, "wheelchair space", "wheelchair spaces")
+    + ".\n"
+}
+
+spec fn counted(count: Int, one: [u8], many: [u8]) -> [u8] {
+  decimal_with_commas(count) + " " + if count == 1 { one } else { many }
+}
