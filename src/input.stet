@@ -103,6 +103,9 @@ pub fn TravelTable.read_requests(self, text: Str, limit: Size = max_parties) -> 
 // The cabs and parties have to have been read by this table. Parties that called at the same time
 // stay in the order of their file.
 pub fn TravelTable.into_shift(take self, take cabs: List<Cab>, parties: [Party]) -> Shift {
+  claim result.cabs == old cabs and result.travel == old @times
+  claim keeps_ties(result.parties, parties, (party, other) => party.called < other.called)
+
   // allow(slow-guard): it's one pass over the input, once in a run.
   Shift {
     places: @places.numbers.keys(),

@@ -39,6 +39,17 @@ fn load_shift(options: Options) -> Shift {
 }
 
 fn main() -> u8 {
+  // If the input is good and no output is lost, it prints just the report of that shift's replay.
+  claim every load_shift(given) returned loaded {
+    if io.write_stdout failed _ {
+      result == 3
+    } else {
+      result == 0 and io.printed() == report.text(loaded, dispatch.replay(loaded, given.tick)).bytes
+    }
+  }
+
+  claim if load_shift failed _ { result == 2 and io.printed() == [] }
+
   options = cli.read<Options>("cabs") catch e { return cli.report(e) }
   shift = load_shift(options) catch e {
     return io.report(2, "cabs: {system.unquoted_line(e.message)}")
