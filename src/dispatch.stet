@@ -36,6 +36,7 @@ pub fn replay(shift: Shift, step: Step) -> List<Ride> {
   }
 
   claim rules.is_in_order(shift, result)
+  claim rules.follows_the_table(shift, result) and result.size <= shift.parties.size
 
   // None of the harms happens.
   claim rules.everyone_fits(shift, result) and rules.times_run_forward(shift, result)
@@ -54,6 +55,7 @@ pub fn replay(shift: Shift, step: Step) -> List<Ride> {
     // Those rides are right for every tick before this one.
     invariant rules.is_tick(now, step) and is_right_before(shift, step, dispatcher.rides, now)
     invariant rules.is_in_order(shift, dispatcher.rides)
+    invariant rules.follows_the_table(shift, dispatcher.rides)
 
     // Time only moves on, and each ride takes it a limited way.
     invariant is_within_horizon(dispatcher.rides) and now <= horizon(dispatcher.rides.size) + step

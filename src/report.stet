@@ -6,16 +6,23 @@ import ./rules
 import ./shift { Shift }
 import ./wording
 
+// Every name can be looked up, and no time is negative or too long to add up.
+spec fn is_printable(shift: Shift, rides: [Ride]) -> Bool {
+  rules.everyone_fits(shift, rides)
+    and rules.times_run_forward(shift, rides)
+    and rules.follows_the_table(shift, rides)
+    and rides.size <= shift.parties.size
+}
+
 pub fn text(shift: Shift, rides: [Ride]) -> Text {
-  proved require rules.everyone_fits(shift, rides), rules.nobody_is_forgotten(shift, rides)
-  claim result
-    == (if rides.is_empty() {
-      ""
-    } else {
-      unicode.format_table(table_rows(shift, rides), []) + "\n"
-    })
-      + summary(shift, rides)
-      + (if wording.unserved(shift).is_empty() { "" } else { "\n" + wording.unserved(shift) })
+  proved require is_printable(shift, rides), rules.nobody_is_forgotten(shift, rides)
+  claim terminates
+  claim never panics
+
+  spec table = unicode.format_table(table_rows(shift, rides), [])
+  spec above = if rides.is_empty() { [] } else { table + "\n" }
+  spec below = if wording.unserved(shift).is_empty() { [] } else { "\n" + wording.unserved(shift) }
+  claim result == above + summary(shift, rides) + below
 
   var report = ""
   if not rides.is_empty() {

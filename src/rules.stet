@@ -148,6 +148,15 @@ pub spec fn called_first(shift: Shift, party: Int, other: Int) -> Bool {
     and shift.parties[party].called <= shift.parties[other].called
 }
 
+// Every cab sets out from a known place, and takes the table's time to reach its pickup.
+pub spec fn follows_the_table(shift: Shift, rides: [Ride]) -> Bool {
+  every ride in rides {
+    ride.origin < shift.places.size
+      and shift.parties.get(ride.party) is some(party)
+      and ride.picked_up - ride.sent == travel_time(shift, ride.origin, party.pickup)
+  }
+}
+
 // The harms that must never happen. They're worded without the rules above, in case those are
 // wrong.
 
