@@ -1,3 +1,5 @@
+import random
+import ./samples { random_shift }
 import ./sheet { Mistake }
 
 const travel = "from,A,B\nB,30,5\nA,0,20\n"
@@ -29,6 +31,64 @@ test "rows and columns may come in any order, and other columns are ignored" {
   expect shift.parties.map(party => party.name) == ["z", "a", "late"]
   expect shift.parties[0]
     == Party { name: "z", called: 28_800, pickup: 1, destination: 0, seats: 0, wheelchairs: 1 }
+}
+
+// Writes the rows as CSV, with the columns from `first` on in a random order.
+fn shuffled_csv(rows: [List<Text>], first: Size, edit rng: random.Rng) -> Text {
+  var columns = List.filled_by(rows[0].size, at => at)
+  rng.shuffle(edit columns[first..])
+  rows.map(row => columns.map(at => row[at]).join(",")).join("\n")
+}
+
+test "a random shift reads back, in any order of rows and columns" (seed: u64) {
+  var rng = random.new(seed)
+  shift = random_shift(edit rng)
+  var parties = shift.parties.filter(party => party.seats + party.wheelchairs > 0)
+  rng.shuffle(edit parties)
+
+  var time_rows: List<List<Text>> = [["from"] + shift.places]
+  for at, times in shift.travel {
+    time_rows.push([shift.places[at]] + times.map(time => "{time}"))
+  }
+
+  rng.shuffle(edit time_rows[1..])
+
+  var cab_rows: List<List<Text>> = [["cab", "start", "seats", "wheelchairs"]]
+  for cab in shift.cabs {
+    cab_rows.push([cab.name, shift.places[cab.start], "{cab.seats}", "{cab.wheelchairs}"])
+  }
+
+  var request_rows: List<List<Text>> = [
+    ["party", "called", "pickup", "destination", "seats", "wheelchairs"],
+  ]
+  for party in parties {
+    request_rows.push([
+      party.name,
+      "0:00:{party.called.zero_pad(2)}",
+      shift.places[party.pickup],
+      shift.places[party.destination],
+      "{party.seats}",
+      "{party.wheelchairs}",
+    ])
+  }
+
+  // Parties that called at the same time stay in the order of their file.
+  in_order = List
+    .filled_by(60, second => second)
+    .flat_map(second => parties.filter(party => party.called == second))
+  times = shuffled_csv(time_rows, 1, edit rng)
+  cabs = shuffled_csv(cab_rows, 0, edit rng)
+  requests = shuffled_csv(request_rows, 0, edit rng)
+  loaded = read_shift(times, cabs, requests)
+
+  // Places are numbered by the header.
+  expect loaded.places.sorted() == shift.places
+  numbers = shift.places.map(name => loaded.places.find(name) else panic("a place is missing"))
+  expect numbers.map(from => numbers.map(to => loaded.travel[from][to])) == shift.travel
+  expect loaded.cabs == shift.cabs.map(cab => Cab { ..cab, start: numbers[cab.start] })
+  expect loaded.parties == in_order.map(party => {
+    Party { ..party, pickup: numbers[party.pickup], destination: numbers[party.destination] }
+  })
 }
 
 test "mistakes in the travel table" {
