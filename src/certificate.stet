@@ -76,6 +76,8 @@ pub fn shows_best(costs: Costs, plan: [Pair], prices: Prices) -> Bool {
     if is_plan(costs, other) { is_as_good(costs, plan, other) }
   } by {
     earns_at_most_the_prices(costs, other, prices.reward, prices.parties, prices.cabs)
+
+    // This is the step that needs the reward to be large.
     earning_more_is_better(costs, plan, other, prices.reward)
   }
 

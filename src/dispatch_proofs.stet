@@ -103,9 +103,6 @@ proof fn first_columns_are_first_cabs(
   } by {
     column = free.find(cab) else 0
     prove free.get(column) == cab and column < plan[at].cab
-    prove plans.is_as_near(costs, plan[at].party, column, plan[at].cab)
-    taken = plan.find_where(pair => pair.cab == column) else 0
-    prove round[taken].cab == cab
   }
 }
 
@@ -168,7 +165,6 @@ proof fn best_plan_is_best_round(
       } by {
         rows = waiting.find_where(party => party >= first) else waiting.size
         prove round.count(ride => ride.party < first) == plans.served_among(rows, plan)
-        prove option.count(pair => pair.party < first) == plans.served_among(rows, other)
       }
     }
   }
@@ -187,21 +183,6 @@ proof fn round_extends_replay(shift: Shift, step: Int, rides: [Ride], now: Int, 
   claim is_right_before(shift, step, rides + round, now + step)
 
   prove every ride in round { ride.sent == now }
-  prove every time: Int {
-    if rules.is_tick(time, step) and time < now + step {
-      rules.is_best_at(shift, rides + round, time)
-    }
-  } by {
-    prove time <= now
-    prove (rides + round).filter(ride => ride.sent < time) == rides.filter(ride => ride.sent < time)
-    if time == now {
-      prove rides.filter(ride => ride.sent < time) == rides
-      prove (rides + round).filter(ride => ride.sent == time) == round
-    } else {
-      prove (rides + round).filter(ride => ride.sent == time)
-        == rides.filter(ride => ride.sent == time)
-    }
-  }
 }
 
 spec fn precedes(time: Int, event: Int?) -> Bool {

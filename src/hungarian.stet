@@ -15,9 +15,9 @@ import ./reach { Reach }
 // plan has a price of 0.
 type Search {
   prices: Prices,
-  cab_of: List<Size?>,    // by party
-  party_of: List<Size?>,  // by cab
-  reach: ProofOnly<Reach>,
+  cab_of: List<Size?>,      // by party
+  party_of: List<Size?>,    // by cab
+  reach: ProofOnly<Reach>,  // for the proof about ties, as reach.stet describes
 }
 
 // The cheapest chains of swaps that start at a new party. A chain's length is its total slack.
@@ -73,6 +73,7 @@ pub fn search(costs: Costs) -> (List<Pair>, Prices) {
 
     state.prices.parties[party] = reward  // No pair earns more than this.
     (ending, length) = state.find_shortest_chain(costs, party, edit chains)
+
     spec before = state
     state.adjust_prices(party, chains, length)
     proof repricing_clears_the_chain(costs, before, state, chains, party, ending, length)
@@ -80,6 +81,8 @@ pub fn search(costs: Costs) -> (List<Pair>, Prices) {
     proof repricing_keeps_reach(costs, before, state, chains, party, ending, length)
 
     state.swap_along(chains, ending, proof_only(costs), proof_only(party))
+
+    // The rest is only for the proof about ties.
     spec swapped = state
     state.reach = proof_only(swapped.reach_for_next(party + 1))
     proof spare_cabs_stay_out_of_reach(costs, swapped, state, party + 1)
@@ -130,6 +133,7 @@ fn Search.find_shortest_chain(
   var party = newcomer, length = 0
   var left_out = newcomer, left_out_length = unreached
   loop {
+    // The chains are real, and the settled ones are the shortest.
     invariant @leads_back(chains, newcomer)
     invariant @adds_up(costs, chains)
     invariant @is_settled_to(chains, length)
@@ -148,6 +152,7 @@ fn Search.find_shortest_chain(
       }
     }
 
+    // Leaving a party out is a real ending from the first turn on, and isn't yet passed.
     invariant length <= left_out_length
     invariant left_out_length == unreached
       or (left_out_length <= @prices.reward
@@ -164,6 +169,8 @@ fn Search.find_shortest_chain(
 
     cab = @extend_chains(costs.rows[party], party, length, edit chains) else break
     length = chains.lengths[cab]
+
+    // An earlier spare cab that was as near to the taker would have come first.
     prove @has_tried(costs, chains, chains.takers[cab])
     prove @skips_no_spare(costs, chains.takers[cab], cab)
 
@@ -285,7 +292,7 @@ fn Search.swap_along(
   }
 
   while released is some(cab) {
-    invariant @fits(costs)
+    // Only the released cab is between parties, and no cab becomes spare.
     invariant @is_paired(released)
     invariant every other, holder in @party_of {
       if holder is none { (old @party_of)[other] is none }

@@ -272,6 +272,8 @@ spec fn Search.may_swap(
     }
 }
 
+// No slack turns negative, since every displaced party has tried every cab. No price does, since
+// leaving its party out would then have been a shorter chain.
 proof fn repricing_clears_the_chain(
   costs: Costs,
   before: Search,
@@ -287,10 +289,4 @@ proof fn repricing_clears_the_chain(
   require before.is_repriced(chains, newcomer, length, after.prices)
   require after.cab_of == before.cab_of, after.party_of == before.party_of
   claim after.may_swap(costs, chains, newcomer, ending)
-
-  prove after.has_tight_pairs(costs, newcomer)
-  prove after.has_free_leftovers(newcomer, none)
-  prove every price in after.prices.parties { 0 <= price <= after.prices.reward }
-  prove after.prices.are_in_range()
-  prove is_priced_fairly(costs, after.prices, newcomer + 1)
 }

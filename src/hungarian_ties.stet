@@ -128,10 +128,6 @@ proof fn repricing_keeps_reach(
   require after.cab_of == before.cab_of, after.party_of == before.party_of
   require after.reach == before.reach_after(chains, newcomer, ending, length)
   claim after.chain_has_one_reach(costs, chains, newcomer, ending)
-
-  prove after.pairs_share_reach(newcomer)
-  prove after.spare_cabs_reach(newcomer)
-  prove after.reach.is_sound(costs, after.prices, newcomer + 1)
 }
 
 // Steps down from `top` to a level that has no price within one cost below it.

@@ -113,6 +113,7 @@ pub spec fn favors_first_cabs(shift: Shift, earlier: [Ride], now: Int, round: [R
   }
 }
 
+// It's the best by SPEC.md, and settles ties as README.md says.
 pub spec fn is_best_round(shift: Shift, earlier: [Ride], now: Int, round: [Ride]) -> Bool {
   is_round(shift, earlier, now, round)
     and favors_first_cabs(shift, earlier, now, round)
