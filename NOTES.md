@@ -18,6 +18,8 @@
 5. No party is sent two cabs, or is sent one before it has called.
 6. Nobody is forgotten: a party waits until it's served, unless no cab in the fleet can carry it.
 7. The same files always give the same assignments.
+8. Ties go to the earliest callers, and then to the first of the idle cabs, as README.md says.
+9. Files that are accepted always get a whole report, which agrees with the replay.
 
 ## Other rules that a user would notice
 - Every cab is free from 00:00, and stays where it dropped a party off until it's sent again.
@@ -35,4 +37,5 @@
 - Blank rows are skipped, and so are other columns in the cabs and requests files.
 - The first mistake in the input stops the run before anything is assigned.
 - Assignments are listed by tick and then by call. A tick that sends no cab prints nothing.
-- A party that no cab can carry is listed at the end, and the exit code is still 0.
+- The longest wait is among those who were served. In a tie, the ride that's listed first is named.
+- Parties that no cab can carry are listed at the end, in order of call, and the exit code is still 0.
