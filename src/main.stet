@@ -39,6 +39,12 @@ fn load_shift(options: Options) -> Shift {
 }
 
 fn main() -> u8 {
+  // A good command line always has its files loaded.
+  claim after cli.read<Options> returned _ { load_shift called }
+  claim before load_shift(given) {
+    last cli.read<Options> returned asked and identical(given, asked)
+  }
+
   // If the input is good and no output is lost, it prints just the report of that shift's replay.
   claim every load_shift(given) returned loaded {
     if io.write_stdout failed _ {
