@@ -38,14 +38,18 @@ def lines_below(rides, parties):
     return summary + [""] + unserved if unserved else summary
 
 
-def replay(title, travel, cabs, parties):
-    """Returns the report's rides, each as a list of cells. Everything is named by its position."""
+def command_for(travel, cabs, parties):
+    """Writes the shift's files, and returns what replays them. Everything is named by its position."""
     write("travel.csv", [["from", *range(len(travel))]] + [[i, *row] for i, row in enumerate(travel)])
     write("cabs.csv", [["cab,start,seats,wheelchairs"]] + [[i, *cab] for i, cab in enumerate(cabs)])
     write("requests.csv", [["party,called,pickup,destination,seats,wheelchairs"]]
           + [[i, clock(called), *rest] for i, (called, *rest) in enumerate(parties)])
+    return [os.environ["PROGRAM"], "cabs.csv", "requests.csv", "travel.csv"]
 
-    command = [os.environ["PROGRAM"], "cabs.csv", "requests.csv", "travel.csv"]
+
+def replay(title, travel, cabs, parties):
+    """Returns the report's rides, each as a list of cells."""
+    command = command_for(travel, cabs, parties)
     began = time.monotonic()
     report = subprocess.check_output(command, text=True)
     print(f"{title}: {time.monotonic() - began:.2f} s")
@@ -66,11 +70,15 @@ def products(size):
     assert [(int(ride[1]), int(ride[2])) for ride in rides] == [(i, size - 1 - i) for i in range(size)]
 
 
+def city_travel(rng):
+    spots = [(rng.randrange(900), rng.randrange(900)) for _ in range(300)]
+    return [[abs(x - u) + abs(y - v) + rng.randrange(60) for u, v in spots] for x, y in spots]
+
+
 def city(cab_count, party_count):
     """A day in a city of 300 places, where all the cabs start at one depot."""
     rng = random.Random(1)
-    spots = [(rng.randrange(900), rng.randrange(900)) for _ in range(300)]
-    travel = [[abs(x - u) + abs(y - v) + rng.randrange(60) for u, v in spots] for x, y in spots]
+    travel = city_travel(rng)
     cabs = [(0, rng.choice([3, 4, 4, 7]), int(rng.random() < 0.15)) for _ in range(cab_count)]
     parties = [(rng.randrange(86400), rng.randrange(300), rng.randrange(300),
                 rng.choice([1] * 30 + [2] * 10 + [3, 4, 5, 6, 8]), int(rng.random() < 0.05))
@@ -99,6 +107,35 @@ def city(cab_count, party_count):
     assert sorted(int(ride[1]) for ride in rides) == servable
 
 
+def processor_time(travel, cabs, parties, tick):
+    command = command_for(travel, cabs, parties) + ["--tick", str(tick)]
+    before = os.times().children_user
+    subprocess.run(command, stdout=subprocess.DEVNULL, check=True)
+    return os.times().children_user - before
+
+
+def busy_day(rng, needs):
+    """30,000 calls, each for one of these counts of seats and wheelchair spaces."""
+    return [(rng.randrange(86400), rng.randrange(300), rng.randrange(300), *rng.choice(needs))
+            for _ in range(30_000)]
+
+
+def expect_no_slowdown(title, travel, cabs, parties, tick):
+    """A fleet that's short of room mustn't take far longer than one whose every cab fits everyone.
+    Both are timed here, so that the machine's speed doesn't matter."""
+    roomy = processor_time(travel, [(start, 99, 99) for start, _, _ in cabs], parties, tick)
+    short = processor_time(travel, cabs, parties, tick)
+    print(f"{title}, --tick {tick}: {short:.2f} s, or {roomy:.2f} s with room for everyone")
+    assert short <= 15 * roomy, "the parties that are kept waiting slow the replay down"
+
+
+def no_wheelchair_cab():
+    rng = random.Random(1)
+    parties = busy_day(rng, [(1, 0)] * 19 + [(1, 1)])
+    expect_no_slowdown("no wheelchair cab", city_travel(rng), [(0, 4, 0)] * 900, parties, tick=10)
+
+
 products(900)
 city(500, 30_000)
 city(300, 60_000)  # There are far too few cabs, so thousands wait at each tick.
+no_wheelchair_cab()
