@@ -135,7 +135,22 @@ def no_wheelchair_cab():
     expect_no_slowdown("no wheelchair cab", city_travel(rng), [(0, 4, 0)] * 900, parties, tick=10)
 
 
+def shortage(seed):
+    """Some parties need more seats or wheelchair spaces than most cabs have, and a few cabs or none
+    have each of those sizes. So they wait, for hours or for good, while other cabs stand idle."""
+    rng = random.Random(seed)
+    sizes = rng.sample([(7, 0), (2, 1), (0, 2), (6, 1)], rng.randint(1, 2))
+    large = [size for size in sizes for _ in range(rng.randrange(4))]
+    fleet = large + [(rng.randint(2, 5), 0) for _ in range(rng.randrange(500, 900))]
+    cabs = [(rng.randrange(300), *size) for size in rng.sample(fleet, len(fleet))]
+    parties = busy_day(rng, [(1, 0), (2, 0)] * rng.randint(10, 15) * len(sizes) + sizes)
+    title = f"{len(large)} cabs for parties that need {sizes}"
+    expect_no_slowdown(title, city_travel(rng), cabs, parties, tick=rng.choice([1, 5, 15, 60]))
+
+
 products(900)
 city(500, 30_000)
 city(300, 60_000)  # There are far too few cabs, so thousands wait at each tick.
 no_wheelchair_cab()
+for seed in range(12):
+    shortage(seed)
