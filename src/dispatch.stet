@@ -3,7 +3,7 @@ part dispatch_proofs
 
 import ./plans { Cost, Costs, Pair }
 import ./rules
-import ./shift { Place, Seconds, Shift }
+import ./shift { Place, Room, Seconds, Shift }
 
 // The time from one tick to the next. Ticks fall on its multiples.
 pub type Step = Seconds where it >= 1
@@ -98,15 +98,57 @@ fn Dispatcher.best_round(self, shift: Shift, now: Int) -> List<Ride> {
   claim rules.is_best_round(shift, @rides, now, result) and rules.is_in_order(shift, result)
   claim never panics
 
+  // Thousands may be waiting for one kind of cab while hundreds of others stand idle, so the table
+  // leaves out whoever has no possible match.
   free = @free_cabs(now)
   if free.is_empty() { return [] }
+  rooms = rooms_of(shift, free)
+  parties = parties_that_fit(shift, @waiting, rooms)
+  cabs = cabs_with_room(shift, free, rooms, parties)
+  prove has_every_match(shift, @rides, now, parties, cabs)
 
-  costs = @pickup_times(shift, free)
+  costs = @pickup_times(shift, parties, cabs)
   plan = plans.best_plan(costs)
-  round = plan.map(pair => @ride_for(shift, @waiting[pair.party], free[pair.cab], now))
-  proof first_columns_are_first_cabs(shift, @rides, now, @waiting, free, costs, plan, round)
-  proof best_plan_is_best_round(shift, @rides, now, @waiting, free, costs, plan, round)
+  round = plan.map(pair => @ride_for(shift, parties[pair.party], cabs[pair.cab], now))
+  proof first_columns_are_first_cabs(shift, @rides, now, parties, cabs, costs, plan, round)
+  proof best_plan_is_best_round(shift, @rides, now, parties, cabs, costs, plan, round)
   round
+}
+
+// Cabs come in just a few sizes, so it's much quicker to ask about each size than about each cab.
+fn rooms_of(shift: Shift, cabs: [Size]) -> List<Room> {
+  proved require every cab in cabs { cab < shift.cabs.size }
+  claim every cab in cabs { result.has(shift.cabs[cab].room()) }
+
+  var rooms = List<Room>()
+  for cab in cabs { rooms.push_unique(shift.cabs[cab].room()) }
+  rooms
+}
+
+fn parties_that_fit(shift: Shift, parties: [Size], rooms: [Room]) -> List<Size> {
+  proved require is_rising(parties), every party in parties { party < shift.parties.size }
+  claim is_rising(result)
+  claim every party: Size {
+    result.has(party)
+      == (parties.has(party) and any room in rooms { room.holds(shift.parties[party]) })
+  }
+
+  parties.filter(party => rooms.any(room => room.holds(shift.parties[party])))
+}
+
+// Returns the cabs that can carry one of the parties. `rooms` has each cab's room.
+fn cabs_with_room(shift: Shift, cabs: [Size], rooms: [Room], parties: [Size]) -> List<Size> {
+  proved require every party in parties { party < shift.parties.size }
+  proved require is_rising(cabs)
+  proved require every cab in cabs { cab < shift.cabs.size and rooms.has(shift.cabs[cab].room()) }
+  claim is_rising(result)
+  claim every cab: Size {
+    result.has(cab)
+      == (cabs.has(cab) and any party in parties { rules.has_room(shift, cab, party) })
+  }
+
+  wanted = rooms.filter(room => parties.any(party => room.holds(shift.parties[party])))
+  cabs.filter(cab => wanted.has(shift.cabs[cab].room()))
 }
 
 fn Dispatcher.send(edit self, shift: Shift, now: Int, round: [Ride]) {
@@ -146,20 +188,21 @@ fn Dispatcher.free_cabs(self, now: Int) -> List<Size> {
   free
 }
 
-// Has a row for each waiting party, and a column for each free cab.
-fn Dispatcher.pickup_times(self, shift: Shift, free: [Size]) -> Costs {
-  proved require @knows_cabs(shift), @knows_parties(shift)
-  proved require every cab in free { cab < shift.cabs.size }
-  claim has_pickup_times(shift, @rides, @waiting, free, result)
+// Has a row for each of the parties, and a column for each of the cabs.
+fn Dispatcher.pickup_times(self, shift: Shift, parties: [Size], cabs: [Size]) -> Costs {
+  proved require @knows_cabs(shift), is_rising(parties)
+  proved require every party in parties { party < shift.parties.size }
+  proved require every cab in cabs { cab < shift.cabs.size }
+  claim has_pickup_times(shift, @rides, parties, cabs, result)
   claim never panics
 
-  proof pigeonhole_in_range(@waiting, party => party, 0, shift.parties.size)
-  rows = @waiting.map(party => free.map(cab => @pickup_time(shift, party, cab)))
-  Costs { cab_count: free.size, rows }
+  proof pigeonhole_in_range(parties, party => party, 0, shift.parties.size)
+  rows = parties.map(party => cabs.map(cab => @pickup_time(shift, party, cab)))
+  Costs { cab_count: cabs.size, rows }
 }
 
 fn Dispatcher.pickup_time(self, shift: Shift, party: Size, cab: Size) -> Cost? {
-  if not shift.cabs[cab].can_carry(shift.parties[party]) { return none }
+  if not shift.cabs[cab].room().holds(shift.parties[party]) { return none }
   shift.travel[@stands[cab].place][shift.parties[party].pickup]
 }
 

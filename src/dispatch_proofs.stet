@@ -41,15 +41,30 @@ spec fn Dispatcher.has_every_call(self, shift: Shift, now: Int) -> Bool {
   }
 }
 
+// Neither list leaves out a party or a cab that could be matched now.
+spec fn has_every_match(
+  shift: Shift,
+  earlier: [Ride],
+  now: Int,
+  parties: [Size],
+  cabs: [Size],
+) -> Bool {
+  every party: Size {
+    every cab: Size {
+      if rules.may_send(shift, earlier, now, cab, party) { parties.has(party) and cabs.has(cab) }
+    }
+  }
+}
+
 spec fn has_pickup_times(
   shift: Shift,
   earlier: [Ride],
-  waiting: [Size],
-  free: [Size],
+  parties: [Size],
+  cabs: [Size],
   costs: Costs,
 ) -> Bool {
-  costs.rows.size == waiting.size and costs.cab_count == free.size and every row, party in waiting {
-    every column, cab in free {
+  costs.rows.size == parties.size and costs.cab_count == cabs.size and every row, party in parties {
+    every column, cab in cabs {
       match costs.rows[row][column] {
         some(cost) => rules.has_room(shift, cab, party)
           and cost == rules.time_to_reach(shift, earlier, cab, party)
@@ -61,15 +76,15 @@ spec fn has_pickup_times(
 
 // The round is the plan, renumbered by party and cab.
 spec fn carries_out(
-  waiting: [Size],
-  free: [Size],
+  parties: [Size],
+  cabs: [Size],
   costs: Costs,
   plan: [Pair],
   round: [Ride],
 ) -> Bool {
   round.size == plan.size and every at, ride in round {
-    waiting.get(plan[at].party) == ride.party
-      and free.get(plan[at].cab) == ride.cab
+    parties.get(plan[at].party) == ride.party
+      and cabs.get(plan[at].cab) == ride.cab
       and ride.picked_up - ride.sent == Int(plans.cost_of(costs, plan[at]) else 0)
   }
 }
@@ -78,18 +93,15 @@ proof fn first_columns_are_first_cabs(
   shift: Shift,
   earlier: [Ride],
   now: Int,
-  waiting: [Size],
-  free: [Size],
+  parties: [Size],
+  cabs: [Size],
   costs: Costs,
   plan: [Pair],
   round: [Ride],
 ) {
-  require has_pickup_times(shift, earlier, waiting, free, costs), is_rising(free)
-  require every cab: Size {
-    if cab < shift.cabs.size and rules.busy_until(earlier, cab) <= now { free.has(cab) }
-  }
-
-  require plans.favors_first_cabs(costs, plan), carries_out(waiting, free, costs, plan, round)
+  require has_pickup_times(shift, earlier, parties, cabs, costs), is_rising(cabs)
+  require has_every_match(shift, earlier, now, parties, cabs)
+  require plans.favors_first_cabs(costs, plan), carries_out(parties, cabs, costs, plan, round)
   require every ride in round { ride.sent == now }
   claim rules.favors_first_cabs(shift, earlier, now, round)
 
@@ -101,8 +113,8 @@ proof fn first_columns_are_first_cabs(
       }
     }
   } by {
-    column = free.find(cab) else 0
-    prove free.get(column) == cab and column < plan[at].cab
+    column = cabs.find(cab) else 0
+    prove cabs.get(column) == cab and column < plan[at].cab
   }
 }
 
@@ -111,29 +123,22 @@ proof fn best_plan_is_best_round(
   shift: Shift,
   earlier: [Ride],
   now: Int,
-  waiting: [Size],
-  free: [Size],
+  parties: [Size],
+  cabs: [Size],
   costs: Costs,
   plan: [Pair],
   round: [Ride],
 ) {
-  require has_pickup_times(shift, earlier, waiting, free, costs)
-  require every party: Size {
-    if rules.is_waiting(shift, earlier, party, now) { waiting.has(party) }
-  }
-
-  require every cab: Size {
-    if cab < shift.cabs.size and rules.busy_until(earlier, cab) <= now { free.has(cab) }
-  }
-
+  require has_pickup_times(shift, earlier, parties, cabs, costs)
+  require has_every_match(shift, earlier, now, parties, cabs)
   require every other: List<Pair> {
     if plans.is_plan(costs, other) { plans.is_as_good(costs, plan, other) }
   }
 
-  require plans.favors_first_parties(costs, plan), is_rising(waiting)
+  require plans.favors_first_parties(costs, plan), is_rising(parties)
   require rules.is_round(shift, earlier, now, round)
   require rules.favors_first_cabs(shift, earlier, now, round)
-  require carries_out(waiting, free, costs, plan, round)
+  require carries_out(parties, cabs, costs, plan, round)
   claim rules.is_best_round(shift, earlier, now, round)
 
   prove every option: List<Pair> {
@@ -142,15 +147,15 @@ proof fn best_plan_is_best_round(
     }
   } by {
     other = option.map(pair => Pair {
-      party: waiting.find(pair.party) else 0,
-      cab: free.find(pair.cab) else 0,
+      party: parties.find(pair.party) else 0,
+      cab: cabs.find(pair.cab) else 0,
     })
 
     prove every at, pair in other {
-      pair.party < waiting.size
-        and waiting[pair.party] == option[at].party
-        and pair.cab < free.size
-        and free[pair.cab] == option[at].cab
+      pair.party < parties.size
+        and parties[pair.party] == option[at].party
+        and pair.cab < cabs.size
+        and cabs[pair.cab] == option[at].cab
     }
 
     prove plans.is_plan(costs, other)
@@ -163,7 +168,7 @@ proof fn best_plan_is_best_round(
       prove every first in 0..=shift.parties.size {
         round.count(ride => ride.party < first) >= option.count(pair => pair.party < first)
       } by {
-        rows = waiting.find_where(party => party >= first) else waiting.size
+        rows = parties.find_where(party => party >= first) else parties.size
         prove round.count(ride => ride.party < first) == plans.served_among(rows, plan)
       }
     }

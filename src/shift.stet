@@ -35,6 +35,11 @@ pub data Shift {
     },
     every i in 1..parties.size { parties[i - 1].called <= parties[i].called }
 
-pub fn Cab.can_carry(self, party: Party) -> Bool {
+// What a cab can hold.
+pub data Room { seats: Size, wheelchairs: Size }
+
+pub fn Cab.room(self) -> Room { Room { seats: @seats, wheelchairs: @wheelchairs } }
+
+pub fn Room.holds(self, party: Party) -> Bool {
   @seats >= party.seats and @wheelchairs >= party.wheelchairs
 }
