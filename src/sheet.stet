@@ -1,5 +1,6 @@
 // Reads a CSV file that has a header, with failures that say where and why.
 import csv
+import unicode
 
 pub data Mistake { line: Size, message: Text }
 
@@ -11,9 +12,10 @@ pub type Sheet { pub readonly header: Row, pub readonly rows: List<Row> }
 
 // Skips blank rows, including the `,,` that a spreadsheet saves.
 pub fn Sheet.read(text: Str) -> Sheet {
-  var reader = csv.reader(text, ','), rows = List<Row>()
+  strict = csv.repair(text, ',', csv.Leniency { trim_around_quotes: true })
+  var reader = csv.reader(strict, ','), rows = List<Row>()
   while reader.next() catch e { fail Mistake { line: e.line, message: "{e.kind.message()}" } } {
-    cells = reader.row.map(cell => copy cell.trim())
+    cells = reader.row.map(cell => copy unicode.trim(cell))
     if cells.any(cell => not cell.is_empty()) { rows.push(Row { line: reader.line, cells }) }
   }
 
