@@ -76,6 +76,16 @@ test "bad input is reported with its file and line, and nothing is assigned" wit
   })
 }
 
+test "so is a byte that isn't UTF-8, such as an accent that an old spreadsheet saved"
+    with scenarios {
+  with_example(() => {
+    good = request_header + "Zoë,8:00,Depot,Market,1,0\r\n\r\n"
+    latin1_e: List<u8> = [0xe9]
+    write_file("requests", concat([good, "Jos", latin1_e, ",8:00,Depot,Market,1,0\r\n"]))
+    expect run_command("cabs requests travel") == refusal("requests:4: this line isn't UTF-8 text")
+  })
+}
+
 test "output that's lost is reported" with scenarios {
   with_example(() => {
     process = start_command("cabs requests travel")
