@@ -1,5 +1,5 @@
 // These tests run the real main on a simulated machine.
-import server/scenarios { CommandResult, run_command, start_command, write_file }
+import server/scenarios { CommandResult, read_file_bytes, run_command, start_command, write_file }
 
 const example_cabs: [u8] = embed "../example/cabs.csv"
 const example_requests: [u8] = embed "../example/requests.csv"
@@ -83,6 +83,23 @@ test "so is a byte that isn't UTF-8, such as an accent that an old spreadsheet s
     latin1_e: List<u8> = [0xe9]
     write_file("requests", concat([good, "Jos", latin1_e, ",8:00,Depot,Market,1,0\r\n"]))
     expect run_command("cabs requests travel") == refusal("requests:4: this line isn't UTF-8 text")
+  })
+}
+
+test "whichever byte is damaged, a refusal names a file and a line" (which: u8, at: u8, byte: u8)
+    with scenarios {
+  with_example(() => {
+    names = ["cabs", "requests", "travel"]
+    var damaged = read_file_bytes(names[which % 3]) else panic("the example is missing")
+    damaged[at % damaged.size] = byte
+    write_file(names[which % 3], damaged)
+
+    outcome = run_command("cabs requests travel")
+    if outcome.exit_code == 0 { return }
+    expect outcome.exit_code == 2 and outcome.stdout == ""
+    expect outcome.stderr.split(':').list() is ["cabs", file, line, _, ..]
+      and names.has(file.trim())
+      and line.to_int() is some(1..=8)
   })
 }
 
