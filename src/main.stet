@@ -25,8 +25,8 @@ Options is cli.Cli {
 type BadInput { message: Text }
 
 fn load<T: Owned>(file: cli.File, parse: fn(Str) -> T fails Mistake) -> T {
-  text = io.read_text(file.path()) catch e { fail BadInput { message: "{e.unquoted()}" } }
-  parse(text) catch e {
+  bytes = io.read(file.path()) catch e { fail BadInput { message: "{e.unquoted()}" } }
+  parse(sheet.decode(bytes)) catch e {
     fail BadInput { message: "{file.text()}:{e.line}: {e.message}" }
   }
 }

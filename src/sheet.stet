@@ -4,6 +4,13 @@ import unicode
 
 pub data Mistake { line: Size, message: Text }
 
+pub fn decode(bytes: [u8]) -> Str {
+  if bytes.utf8() is some(text) { return text }
+  at = bytes.find_invalid_utf8() else panic("`utf8` refused valid bytes")
+  line = bytes[..at].count(byte => byte == '\n') + 1
+  fail Mistake { line, message: "this line isn't UTF-8 text" }
+}
+
 // The cells have no spaces around them.
 pub data Row { line: Size, cells: List<Text> }
 
