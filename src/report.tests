@@ -44,6 +44,11 @@ test "of two equally long waits, the one that's listed first is named" {
   expect report_lines(shift).last() == "Longest wait: 0:01:40 (party0)"
 }
 
+test "both counts in the summary are written the same way" {
+  parties = List.filled_by(1001, at => call(u32(at * 60), 0, 0, seats: if at == 0 { 5 } else { 1 }))
+  expect report_lines(street([cab_at(0)], parties))[1002] == "Served 1,000 of 1,001 parties."
+}
+
 // A random shift is over within an hour.
 fn model_span(seconds: Int) -> Text {
   "0:{(seconds / 60).zero_pad(2)}:{(seconds % 60).zero_pad(2)}"
