@@ -65,7 +65,8 @@ fn table_rows(shift: Shift, rides: [Ride]) -> List<List<Text>> {
 fn summary(shift: Shift, rides: [Ride]) -> Text {
   claim wording.is_summary(shift, rides, result)
 
-  served = "Served {rides.size} of {shift.parties.size.with_noun("party", "parties")}.\n"
+  served =
+    "Served {rides.size.with_commas()} of {shift.parties.size.with_noun("party", "parties")}.\n"
   longest = rides.max_by(ride => wait(shift, ride)) else return served
   served
     + "Total time to pickups: {clock.span(rides.sum(time_to_pickup))}\n"

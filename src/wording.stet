@@ -36,7 +36,7 @@ pub spec fn is_row(shift: Shift, ride: Ride, cells: [Text]) -> Bool {
 
 pub spec fn is_summary(shift: Shift, rides: [Ride], text: [u8]) -> Bool {
   served = "Served "
-    + signed_decimal(rides.size)
+    + decimal_with_commas(rides.size)
     + " of "
     + counted(shift.parties.size, "party", "parties")
     + ".\n"

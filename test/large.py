@@ -28,7 +28,7 @@ def lines_below(rides, parties):
     """What has to follow a table of these rides: the summary, and who wasn't served."""
     waits = {int(ride[1]): seconds(ride[5]) - parties[int(ride[1])][0] for ride in rides}
     longest = max(waits, key=waits.get)
-    summary = [f"Served {len(rides)} of {counted(len(parties), 'party', 'parties')}.",
+    summary = [f"Served {len(rides):,} of {counted(len(parties), 'party', 'parties')}.",
                f"Total time to pickups: {clock(sum(seconds(ride[5]) - seconds(ride[0]) for ride in rides))}",
                f"Longest wait: {clock(waits[longest])} ({longest})"]
     unserved = [f"Not served: {i}. No cab has {counted(seats, 'seat', 'seats')} and "
