@@ -39,7 +39,8 @@ fn load_shift(options: Options) -> Shift {
 }
 
 fn main() -> u8 {
-  // A good command line always has its files loaded.
+  // It always reads its command line, and a good one always has its files loaded.
+  claim cli.read<Options> called
   claim after cli.read<Options> returned _ { load_shift called }
   claim before load_shift(given) {
     last cli.read<Options> returned asked and identical(given, asked)

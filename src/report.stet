@@ -19,8 +19,12 @@ pub fn text(shift: Shift, rides: [Ride]) -> Text {
   claim terminates
   claim never panics
 
-  spec table = unicode.format_table(table_rows(shift, rides), [])
-  spec above = if rides.is_empty() { [] } else { table + "\n" }
+  spec above = if rides.is_empty() {
+    []
+  } else {
+    unicode.format_table(table_rows(shift, rides), []) + "\n"
+  }
+
   spec below = if wording.unserved(shift).is_empty() { [] } else { "\n" + wording.unserved(shift) }
   claim result == above + summary(shift, rides) + below
 
