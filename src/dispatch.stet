@@ -54,6 +54,8 @@ pub fn replay(shift: Shift, step: Step) -> List<Ride> {
 
     // Those rides are right for every tick before this one.
     invariant rules.is_tick(now, step) and is_right_before(shift, step, dispatcher.rides, now)
+
+    // Each round is in order of call, and is sent after all the rides before it.
     invariant rules.is_in_order(shift, dispatcher.rides)
     invariant rules.follows_the_table(shift, dispatcher.rides)
 
