@@ -1,7 +1,7 @@
 // Reads the dispatcher's three files. Each function fails with the first `sheet.Mistake` it finds.
 import ./clock
 import ./sheet { Column, Row, Sheet }
-import ./shift { Cab, Party, Place, Seconds, Shift, max_parties }
+import ./shift { Cab, Limits, Party, Place, Seconds, Shift, max_parties }
 
 // Numbers the names in one column or header, from 0.
 type Names { numbers: Map<Text, Size> = Map() }
@@ -31,7 +31,7 @@ pub fn read_travel(text: Str) -> TravelTable {
     origin = origins.add(row, row.cells[0])
     place = places.numbers.get(origin) else fail row.mistake("\"{origin}\" isn't in the header")
     for destination, at in places.numbers {
-      times[place].push(seconds_in(row, at + 1, origin, destination))
+      times[place].push(travel_time_in(row, at + 1, origin, destination))
     }
   }
 
@@ -42,13 +42,15 @@ pub fn read_travel(text: Str) -> TravelTable {
   TravelTable { places, times }
 }
 
-fn seconds_in(row: Row, at: Size, origin: Str, destination: Str) -> Seconds {
-  if row.cells[at].parse_digits(10) is some(number) and Seconds.of(number) is some(seconds) {
-    return seconds
-  }
+const whole_seconds: Text = "a whole number of seconds from 0 to {Seconds.max_value()}"
+
+fn read_seconds(text: Str) -> Seconds? { Seconds.of(try text.parse_digits(10)) }
+
+fn travel_time_in(row: Row, at: Size, origin: Str, destination: Str) -> Seconds {
+  if read_seconds(row.cells[at]) is some(seconds) { return seconds }
 
   column = Column { title: "the time from \"{origin}\" to \"{destination}\"", at }
-  fail row.misfit(column, "a whole number of seconds from 0 to {Seconds.max_value()}")
+  fail row.misfit(column, whole_seconds)
 }
 
 pub fn TravelTable.read_cabs(self, text: Str) -> List<Cab> {
@@ -67,7 +69,9 @@ pub fn TravelTable.read_cabs(self, text: Str) -> List<Cab> {
   })
 }
 
-pub fn TravelTable.read_requests(self, text: Str, limit: Size = max_parties) -> List<Party> {
+pub data Requests { parties: List<Party>, has_limit_column: Bool }
+
+pub fn TravelTable.read_requests(self, text: Str, limit: Size = max_parties) -> Requests {
   table = Sheet.read(text)
   name = table.column("party")
   called = table.column("called")
@@ -75,13 +79,14 @@ pub fn TravelTable.read_requests(self, text: Str, limit: Size = max_parties) -> 
   destination = table.column("destination")
   seats = table.column("seats")
   wheelchairs = table.column("wheelchairs")
+  overdue_after = table.optional_column("overdue_after")
 
   if table.rows.get(limit) is some(row) {
     fail row.mistake("a shift can have at most {limit.with_noun("request")}")
   }
 
   var names = Names {}
-  table.rows.map(row => {
+  parties = table.rows.map(row => {
     party = Party {
       name: names.add(row, row.cell(name)),
       called: clock.read(row.cell(called))
@@ -90,6 +95,7 @@ pub fn TravelTable.read_requests(self, text: Str, limit: Size = max_parties) -> 
       destination: @place_in(row, destination),
       seats: count_in(row, seats),
       wheelchairs: count_in(row, wheelchairs),
+      overdue_after: if overdue_after is some(column) { limit_in(row, column) } else { none },
     }
 
     if party.seats == 0 and party.wheelchairs == 0 {
@@ -98,20 +104,30 @@ pub fn TravelTable.read_requests(self, text: Str, limit: Size = max_parties) -> 
 
     party
   })
+
+  Requests { parties, has_limit_column: overdue_after is not none }
 }
 
 // The cabs and parties have to have been read by this table. Parties that called at the same time
 // stay in the order of their file.
-pub fn TravelTable.into_shift(take self, take cabs: List<Cab>, parties: [Party]) -> Shift {
+pub fn TravelTable.into_shift(
+  take self,
+  take cabs: List<Cab>,
+  requests: Requests,
+  limits: Limits,
+) -> Shift {
   claim result.cabs == old cabs and result.travel == old @times
-  claim keeps_ties(result.parties, parties, (party, other) => party.called < other.called)
+  claim result.limits == limits and result.has_limit_column == requests.has_limit_column
+  claim keeps_ties(result.parties, requests.parties, (party, other) => party.called < other.called)
 
   // allow(slow-guard): it's one pass over the input, once in a run.
   Shift {
     places: @places.numbers.keys(),
     travel: @times,
     cabs,
-    parties: parties.sorted_by(party => party.called),
+    parties: requests.parties.sorted_by(party => party.called),
+    limits,
+    has_limit_column: requests.has_limit_column,
   }
 }
 
@@ -125,4 +141,9 @@ fn count_in(row: Row, column: Column) -> Size {
   }
 
   fail row.misfit(column, "a count such as 0 or 4")
+}
+
+fn limit_in(row: Row, column: Column) -> Seconds? {
+  if row.cell(column).is_empty() { return none }
+  some(read_seconds(row.cell(column)) else fail row.misfit(column, whole_seconds))
 }

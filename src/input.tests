@@ -8,7 +8,7 @@ const request_header = "party,called,pickup,destination,seats,wheelchairs\n"
 
 fn read_shift(times: Str, cabs: Str, requests: Str) -> Shift {
   table = read_travel(times)
-  table.into_shift(table.read_cabs(cabs), table.read_requests(requests))
+  table.into_shift(table.read_cabs(cabs), table.read_requests(requests), Limits {})
 }
 
 fn mistake_in(times: Str = travel, cabs: Str = "", requests: Str = "") -> Text {
@@ -122,10 +122,40 @@ test "mistakes in the requests" {
     == "2: a party needs at least one seat or wheelchair space"
 }
 
+const limit_header = "party,called,pickup,destination,seats,wheelchairs,overdue_after\n"
+
+test "a limit is whole seconds, and an empty cell gives none" {
+  rows = "p,8:00,A,B,1,0,0\nq,8:00,A,B,1,0, \nr,8:00,A,B,1,0,4294967295\n"
+  shift = read_shift(travel, cab_header, limit_header + rows)
+  expect shift.parties.map(party => party.overdue_after) == [0, none, Seconds.max_value()]
+}
+
+test "the column of limits is noticed even if it's empty" {
+  expect read_shift(travel, cab_header, limit_header + "p,8:00,A,B,1,0,\n").has_limit_column
+  expect not read_shift(travel, cab_header, request_header + "p,8:00,A,B,1,0\n").has_limit_column
+}
+
+test "mistakes in the limits" {
+  expect read_shift(travel, cab_header, "overdue_after," + limit_header) fails Mistake {
+    line: 1,
+    message: `there's more than one column "overdue_after"`,
+  }
+
+  cell = each("-1", "-", "1.5", "10:00", "4294967296", "99999999999999999999")
+  _ = read_shift(travel, cab_header, limit_header + "p,8:00,A,B,1,0,{cell}\n") catch e {
+    expect e.line == 2
+      and e.message
+        == "overdue_after must be a whole number of seconds from 0 to 4294967295, but is \"{cell}\""
+    return
+  }
+
+  panic("the limit was accepted")
+}
+
 test "a request past the limit is refused" {
   table = read_travel(travel)
   two = request_header + "p,8:00,A,B,1,0\nq,8:00,A,B,1,0\n"
-  expect table.read_requests(two, limit: 2).size == 2
+  expect table.read_requests(two, limit: 2).parties.size == 2
   expect table.read_requests(two + "r,8:00,A,B,1,0\n", limit: 2) fails Mistake {
     line: 4,
     message: "a shift can have at most 2 requests",

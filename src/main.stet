@@ -6,20 +6,28 @@ import ./dispatch
 import ./input
 import ./report
 import ./sheet { Mistake }
-import ./shift { Shift }
+import ./shift { Limits, Seconds, Shift }
 
-// Replays a taxi shift. Each tick serves as many waiting parties as possible, with the least total
-// time to their pickups. The files are CSV, with a header.
+// Replays a taxi shift. Each tick serves as many waiting parties as possible, overdue ones first,
+// with the least total time to their pickups. The files are CSV, with a header.
 data Options {
   cabs: cli.File,  // has the columns cab, start, seats and wheelchairs
-  // has party, called (HH:MM or HH:MM:SS), pickup, destination, seats and wheelchairs
+  // has party, called (HH:MM or HH:MM:SS), pickup, destination, seats and wheelchairs, and may have
+  // overdue_after, a party's own limit in seconds
   requests: cli.File,
-  travel: cli.File,          // has the seconds from each row's place to each column's
+  travel: cli.File,  // has the seconds from each row's place to each column's
   tick: dispatch.Step = 60,  // seconds from one tick to the next
+  overdue: Seconds?,  // a party is overdue this long after its call, unless it has another limit
+  wheelchair_overdue: Seconds?,  // the limit for a party that needs a wheelchair space
 }
 
 Options is cli.Cli {
-  cabs as "CABS", requests as "REQUESTS", travel as "TRAVEL", tick as "--tick SECONDS"
+  cabs as "CABS",
+  requests as "REQUESTS",
+  travel as "TRAVEL",
+  tick as "--tick SECONDS",
+  overdue as "--overdue SECONDS",
+  wheelchair_overdue as "--wheelchair-overdue SECONDS"
 }
 
 type BadInput { message: Text }
@@ -32,10 +40,16 @@ fn load<T: Owned>(file: cli.File, parse: fn(Str) -> T fails Mistake) -> T {
 }
 
 fn load_shift(options: Options) -> Shift {
+  claim if succeeds {
+    result.limits.general == options.overdue
+      and result.limits.wheelchair == options.wheelchair_overdue
+  }
+
   table = load(options.travel, input.read_travel)
   cabs = load(options.cabs, text => table.read_cabs(text))
-  parties = load(options.requests, text => table.read_requests(text))
-  table.into_shift(cabs, parties)
+  requests = load(options.requests, text => table.read_requests(text))
+  limits = Limits { wheelchair: options.wheelchair_overdue, general: options.overdue }
+  table.into_shift(cabs, requests, limits)
 }
 
 fn main() -> u8 {

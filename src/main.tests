@@ -7,6 +7,7 @@ const example_travel: [u8] = embed "../example/travel.csv"
 const example_report: [u8] = embed "../example/report.txt"
 
 const request_header = "party,called,pickup,destination,seats,wheelchairs\n"
+const limit_header = "party,called,pickup,destination,seats,wheelchairs,overdue_after\n"
 
 fn with_example(scene: fn()) {
   scenarios.run(main, autostart: false, () => {
@@ -73,6 +74,25 @@ test "bad input is reported with its file and line, and nothing is assigned" wit
     write_file("requests", request_header + "a,8:00,Depot,Market,1,0\nb,8:00,Moon,Depot,1,0\n")
     expect run_command("cabs requests travel")
       == refusal(`requests:3: pickup must be a place in the travel table, but is "Moon"`)
+  })
+}
+
+test "so is a limit that isn't whole seconds, or is too long" with scenarios {
+  with_example(() => {
+    option = each("--overdue", "--wheelchair-overdue")
+    expect run_command("cabs requests travel {option} {each("-1", "4294967296")}")
+      == refusal("{option} must be from 0 to 4294967295 (see --help)")
+    expect run_command("cabs requests travel {option} {each("1.5", "10:00")}")
+      == refusal("{option} has to be an integer (see --help)")
+    expect run_command("cabs requests travel {option} 4294967295").exit_code == 0
+
+    write_file(
+      "requests",
+      limit_header + "a,8:00,Depot,Market,1,0,600\nb,8:01,Market,Depot,1,0,10:00\n",
+    )
+    expect run_command("cabs requests travel") == refusal(
+      `requests:3: overdue_after must be a whole number of seconds from 0 to 4294967295, but is "10:00"`
+    )
   })
 }
 

@@ -40,8 +40,11 @@ pub fn Sheet.read(text: Str) -> Sheet {
 pub data Column { title: Text, at: Size }
 
 pub fn Sheet.column(self, title: Str) -> Column {
-  at = @header.cells.find_where(cell => cell == title)
-    else fail @header.mistake("there's no column \"{title}\"")
+  @optional_column(title) else fail @header.mistake("there's no column \"{title}\"")
+}
+
+pub fn Sheet.optional_column(self, title: Str) -> Column? {
+  at = try @header.cells.find_where(cell => cell == title)
   if @header.cells.count(cell => cell == title) > 1 {
     fail @header.mistake("there's more than one column \"{title}\"")
   }

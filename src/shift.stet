@@ -1,4 +1,4 @@
-// What the dispatcher supplies: places, travel times, cabs and requests.
+// What the dispatcher supplies: places, travel times, cabs, requests and limits.
 
 // A travel time, or a call's time since the midnight before the shift.
 pub type Seconds = u32
@@ -18,7 +18,11 @@ pub data Party {
   destination: Place,
   seats: Size,
   wheelchairs: Size,
+  overdue_after: Seconds? = none,
 }
+
+// How long after its call a party falls due, if it has no `overdue_after` of its own.
+pub data Limits { wheelchair: Seconds? = none, general: Seconds? = none }
 
 // `travel[from][to]` is the time to drive from one place to another.
 pub data Shift {
@@ -26,6 +30,8 @@ pub data Shift {
   travel: List<List<Seconds>>,
   cabs: List<Cab>,
   parties: List<Party>,
+  limits: Limits = Limits {},
+  has_limit_column: Bool = false,  // The requests file has `overdue_after`, even if it's all empty.
 }
   where travel.size == places.size and every row in travel { row.size == places.size },
     parties.size <= max_parties,
@@ -34,6 +40,15 @@ pub data Shift {
       party.pickup < places.size and party.destination < places.size
     },
     every i in 1..parties.size { parties[i - 1].called <= parties[i].called }
+
+// Returns the time since the party fell due, or none if it isn't overdue.
+pub fn Shift.overdue_by(self, party: Size, now: Int) -> Int? {
+  request = @parties[party]
+  wheelchair_limit = if request.wheelchairs > 0 { @limits.wheelchair } else { none }
+  limit = try (request.overdue_after else wheelchair_limit else @limits.general)
+  due = Int(request.called) + limit
+  if now >= due { now - due } else { none }
+}
 
 // What a cab can hold.
 pub data Room { seats: Size, wheelchairs: Size }
