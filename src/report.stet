@@ -47,9 +47,10 @@ fn table_rows(shift: Shift, rides: [Ride]) -> List<List<Text>> {
   var rows: List<List<Text>> = [
     ["TICK", "PARTY", "CAB", "FROM", "PICKUP", "AT", "DROP-OFF", "AT", "TO PICKUP", "WAITED"],
   ]
+  if shift.has_limits() { rows[0].push("OVERDUE") }
   for ride in rides {
     party = shift.parties[ride.party]
-    rows.push([
+    var cells: List<Text> = [
       clock.time(ride.sent),
       party.name,
       shift.cabs[ride.cab].name,
@@ -60,11 +61,18 @@ fn table_rows(shift: Shift, rides: [Ride]) -> List<List<Text>> {
       clock.time(ride.dropped_off),
       clock.span(time_to_pickup(ride)),
       clock.span(wait(shift, ride)),
-    ])
+    ]
+    if shift.has_limits() {
+      cells.push(span_or_dash(shift.overdue_by(ride.party, ride.sent)))
+    }
+
+    rows.push(cells)
   }
 
   rows
 }
+
+fn span_or_dash(seconds: Int?) -> Text { clock.span(seconds else return "-") }
 
 fn summary(shift: Shift, rides: [Ride]) -> Text {
   claim wording.is_summary(shift, rides, result)

@@ -1,6 +1,7 @@
 import random
 import ./dispatch { Step }
-import ./samples { cab_at, call, random_shift, street }
+import ./samples { cab_at, call, due_time, random_shift, street, with_random_limits }
+import ./shift { Limits }
 
 fn report_lines(shift: Shift) -> List<Text> {
   text(shift, dispatch.replay(shift, 60)).lines().map(line => copy line)
@@ -49,6 +50,20 @@ test "both counts in the summary are written the same way" {
   expect report_lines(street([cab_at(0)], parties))[1002] == "Served 1,000 of 1,001 parties."
 }
 
+test "either limit option or the column adds OVERDUE, even if it applies to nobody" {
+  plain = street([cab_at(0)], [call(1, 1, 0)])
+  (shift, cell) = each(
+    (Shift { ..plain, limits: Limits { general: 0 } }, "0:00:59"),
+    (Shift { ..plain, limits: Limits { general: 59 } }, "0:00:00"),
+    (Shift { ..plain, limits: Limits { general: 60 } }, "-"),  // It falls due as the cab drives.
+    (Shift { ..plain, limits: Limits { wheelchair: 0 } }, "-"),
+    (Shift { ..plain, has_limit_column: true }, "-"),
+  )
+
+  expect report_lines(shift)[..2]
+    == [report_lines(plain)[0] + "   OVERDUE", report_lines(plain)[1] + "  {cell}"]
+}
+
 // A random shift is over within an hour.
 fn model_span(seconds: Int) -> Text {
   "0:{(seconds / 60).zero_pad(2)}:{(seconds % 60).zero_pad(2)}"
@@ -57,15 +72,22 @@ fn model_span(seconds: Int) -> Text {
 // The report's lines, with one space between columns.
 fn model_lines(shift: Shift, rides: [Ride]) -> List<Text> {
   var lines = List<Text>(), total = 0, longest = -1, longest_name = ""
+  has_overdue = shift.has_limit_column or shift.limits != Limits {}
   for ride in rides {
     party = shift.parties[ride.party]
     drive = shift.travel[ride.origin][party.pickup]
     waited = ride.sent - party.called + drive
+    overdue = match due_time(shift, party) {
+      some(due) if due <= ride.sent => " {model_span(ride.sent - due)}"
+      else => " -"
+    }
+
     lines.push(
       "0{model_span(ride.sent)} party{ride.party} cab{ride.cab} place{ride.origin} "
         + "place{party.pickup} 0{model_span(ride.picked_up)} "
         + "place{party.destination} 0{model_span(ride.dropped_off)} "
         + "{model_span(drive)} {model_span(waited)}"
+        + if has_overdue { overdue } else { "" }
     )
 
     total += drive
@@ -80,6 +102,7 @@ fn model_lines(shift: Shift, rides: [Ride]) -> List<Text> {
     lines.push(served)
   } else {
     lines.insert(0, "TICK PARTY CAB FROM PICKUP AT DROP-OFF AT TO PICKUP WAITED")
+    if has_overdue { lines[0].add(" OVERDUE") }
     lines.append(["", served, "Total time to pickups: {model_span(total)}"])
     lines.push("Longest wait: {model_span(longest)} ({longest_name})")
   }
@@ -102,7 +125,8 @@ fn model_lines(shift: Shift, rides: [Ride]) -> List<Text> {
 
 test "every word of a random shift's report is right" (seed: u64) {
   var rng = random.new(seed)
-  shift = random_shift(edit rng)
+  var shift = random_shift(edit rng)
+  if each(false, true) { shift = with_random_limits(shift, edit rng) }
   rides = dispatch.replay(shift, Step(1 + rng.below(7)))
   expect text(shift, rides).lines().map(line => line.words().list().join(" "))
     == model_lines(shift, rides)

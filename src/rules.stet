@@ -2,7 +2,7 @@
 // function with the code that they judge.
 import ./dispatch { Ride }
 import ./plans { Pair, is_one_to_one }
-import ./shift { Shift }
+import ./shift { Party, Seconds, Shift }
 
 pub spec fn has_room(shift: Shift, cab: Int, party: Int) -> Bool {
   0 <= cab < shift.cabs.size
@@ -19,6 +19,26 @@ pub spec fn is_waiting(shift: Shift, earlier: [Ride], party: Int, now: Int) -> B
   0 <= party < shift.parties.size
     and shift.parties[party].called <= now
     and not is_served(earlier, party)
+}
+
+// The first limit that's given and applies.
+pub spec fn limit_of(shift: Shift, party: Party) -> Seconds? {
+  if party.overdue_after is not none { return party.overdue_after }
+  if party.wheelchairs >= 1 and shift.limits.wheelchair is not none {
+    return shift.limits.wheelchair
+  }
+
+  shift.limits.general
+}
+
+// This is none for a party that never falls due.
+pub spec fn due_at(shift: Shift, party: Int) -> Int? {
+  request = try shift.parties.get(party)
+  Int(request.called) + Int(try limit_of(shift, request))
+}
+
+pub spec fn is_overdue(shift: Shift, party: Int, now: Int) -> Bool {
+  due_at(shift, party) is some(due) and due <= now
 }
 
 // The time of the cab's latest drop-off.

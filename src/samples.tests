@@ -1,6 +1,6 @@
 // Shifts for the tests of the replay and the report.
 import random
-import ./shift { Cab, Party, Place, Seconds, Shift }
+import ./shift { Cab, Limits, Party, Place, Seconds, Shift }
 
 pub fn cab_at(start: Place, seats: Size = 4, wheelchairs: Size = 0) -> Cab {
   Cab { name: "", start, seats, wheelchairs }
@@ -44,6 +44,36 @@ pub fn random_shift(edit rng: random.Rng) -> Shift {
   })
 
   shift_of(travel, cabs, parties.sorted_by(party => party.called))
+}
+
+// Gives the shift any mix of the three kinds of limit, short enough to fall due in a random shift.
+pub fn with_random_limits(take shift: Shift, edit rng: random.Rng) -> Shift {
+  spread = [1, 4, 40][rng.below(3)]
+  has_limit_column = rng.chance(0.7)
+  limits = Limits {
+    wheelchair: random_limit(spread, edit rng),
+    general: random_limit(spread, edit rng),
+  }
+
+  parties = shift.parties.map(party => {
+    Party {
+      ..party,
+      overdue_after: if has_limit_column { random_limit(spread, edit rng) } else { none },
+    }
+  })
+
+  Shift { ..shift, parties, limits, has_limit_column }
+}
+
+fn random_limit(spread: Int, edit rng: random.Rng) -> Seconds? {
+  if rng.chance(0.5) { Seconds(rng.below(spread)) } else { none }
+}
+
+// When the party falls due, in the tests' models.
+pub fn due_time(shift: Shift, party: Party) -> Int? {
+  var limits = [party.overdue_after, shift.limits.wheelchair, shift.limits.general]
+  if party.wheelchairs == 0 { limits[1] = none }
+  Int(party.called) + try limits.filter_map(limit => limit).first()
 }
 
 // Eight parties call almost at once for a few cabs, and every drive takes 0 or 1 second.

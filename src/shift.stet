@@ -50,6 +50,11 @@ pub fn Shift.overdue_by(self, party: Size, now: Int) -> Int? {
   if now >= due { now - due } else { none }
 }
 
+// A limit option or the column of limits was given, even if it applies to nobody.
+pub fn Shift.has_limits(self) -> Bool {
+  @has_limit_column or @limits.wheelchair is not none or @limits.general is not none
+}
+
 // What a cab can hold.
 pub data Room { seats: Size, wheelchairs: Size }
 

@@ -1,6 +1,7 @@
 // What the report has to say, stated over the shift and its rides. Only claims use these, and they
 // share no function with the code that they judge.
 import ./dispatch { Ride }
+import ./rules
 import ./shift { Party, Shift }
 
 pub spec fn span(seconds: Int) -> [u8] {
@@ -19,7 +20,7 @@ pub spec fn waited(shift: Shift, ride: Ride) -> Int {
 }
 
 pub spec fn is_row(shift: Shift, ride: Ride, cells: [Text]) -> Bool {
-  cells.size == 10
+  cells.size == (if shows_overdue(shift) { 11 } else { 10 })
     and shift.parties.get(ride.party) is some(party)
     and shift.cabs.get(ride.cab) is some(cab)
     and cells[0] == time(ride.sent)
@@ -32,6 +33,21 @@ pub spec fn is_row(shift: Shift, ride: Ride, cells: [Text]) -> Bool {
     and cells[7] == time(ride.dropped_off)
     and cells[8] == span(ride.picked_up - ride.sent)
     and cells[9] == span(waited(shift, ride))
+    and (cells.size == 10 or cells[10] == overdue_cell(shift, ride))
+}
+
+pub spec fn shows_overdue(shift: Shift) -> Bool {
+  not (shift.limits.general is none
+    and shift.limits.wheelchair is none
+    and not shift.has_limit_column)
+}
+
+spec fn overdue_cell(shift: Shift, ride: Ride) -> [u8] {
+  if rules.due_at(shift, ride.party) is some(due) and due <= ride.sent {
+    span(ride.sent - due)
+  } else {
+    "-"
+  }
 }
 
 pub spec fn is_summary(shift: Shift, rides: [Ride], text: [u8]) -> Bool {
