@@ -1,17 +1,27 @@
 // Checks that a plan is the best, however it was found, in one pass over the table.
 //
-// Suppose that serving a party earns a reward, less the cost of its cab. Give every party and cab a
-// price, so that no pair earns more than its two prices. Then no plan earns more than all the
-// prices together, and a plan that earns exactly that can't be beaten. If the reward is large
-// enough, earning the most means serving the most parties, and then costing the least.
+// Suppose that serving a party earns a reward, or two if it's urgent, less the cost of its cab.
+// Give every party and cab a price, so that no pair earns more than its two prices. Then no plan
+// earns more than all the prices together, and a plan that earns exactly that can't be beaten. If
+// the reward is large enough, earning the most means scoring the most, and then costing the least.
 import ./plans {
-  Cost, Costs, Pair, cost_at, cost_of, is_allowed, is_as_good, is_one_to_one, is_plan, total_cost,
+  Cost, Costs, Pair, cost_at, cost_of, is_allowed, is_as_good, is_one_to_one, is_plan, score,
+  total_cost,
 }
 
 pub data Prices { reward: Int, parties: List<Int>, cabs: List<Int> }
 
 // The reward at which one party outweighs the costs of a plan with one more pair than this.
 pub fn reward_for(pair_count: Size) -> Int { (Int(Cost.max_value()) + 1) * (pair_count + 1) }
+
+// What serving the party earns on top of the reward.
+pub fn bonus(costs: Costs, reward: Int, party: Size) -> Int {
+  if costs.urgent.has(party) { reward } else { 0 }
+}
+
+pub spec fn full_reward(costs: Costs, reward: Int, party: Int) -> Int {
+  if Size.of(party) is some(row) and costs.urgent.has(row) { 2 * reward } else { reward }
+}
 
 pub spec fn outweighs(reward: Int, pair_count: Int) -> Bool {
   reward >= (Cost.max_value() + 1) * (pair_count + 1)
@@ -21,9 +31,9 @@ pub spec fn Prices.fit(self, costs: Costs) -> Bool {
   @parties.size == costs.rows.size and @cabs.size == costs.cab_count
 }
 
-pub spec fn Prices.are_in_range(self) -> Bool {
-  (every price in @parties { 0 <= price <= @reward })
-    and every price in @cabs { 0 <= price <= @reward }
+pub spec fn Prices.are_in_range(self, costs: Costs) -> Bool {
+  (every party, price in @parties { 0 <= price <= full_reward(costs, @reward, party) })
+    and every price in @cabs { 0 <= price <= 2 * @reward }
 }
 
 pub spec fn Prices.of_party(self, party: Int) -> Int { @parties.get(party) else 0 }
@@ -31,7 +41,7 @@ pub spec fn Prices.of_cab(self, cab: Int) -> Int { @cabs.get(cab) else 0 }
 
 // The amount by which a pair's two prices exceed what it would earn.
 pub spec fn Prices.slack(self, costs: Costs, party: Int, cab: Int) -> Int {
-  @of_party(party) + @of_cab(cab) + cost_at(costs, party, cab) - @reward
+  @of_party(party) + @of_cab(cab) + cost_at(costs, party, cab) - full_reward(costs, @reward, party)
 }
 
 pub spec fn Prices.is_tight(self, costs: Costs, party: Int, cab: Int) -> Bool {
@@ -42,7 +52,7 @@ pub spec fn Prices.is_tight(self, costs: Costs, party: Int, cab: Int) -> Bool {
 // in the plan has a price of 0.
 pub spec fn Prices.support(self, costs: Costs, plan: [Pair]) -> Bool {
   is_plan(costs, plan)
-    and @are_in_range()
+    and @are_in_range(costs)
     and covers(costs, @reward, @parties, @cabs)
     and (every pair in plan { @is_tight(costs, pair.party, pair.cab) })
     and (every party, price in @parties {
@@ -69,7 +79,8 @@ pub fn shows_best(costs: Costs, plan: [Pair], prices: Prices) -> Bool {
   cost = checked_cost(costs, plan) else return false
   proof plans.size_is_limited(costs, plan)
   if prices.reward < reward_for(plan.size) or not covers_every_pair(costs, prices) { return false }
-  earnings = i128(prices.reward) * plan.size - cost
+  reward_count = plan.size + plan.count(pair => costs.urgent.has(pair.party))
+  earnings = i128(prices.reward) * reward_count - cost
   if earnings != total(prices.parties) + total(prices.cabs) { return false }
 
   prove every other: List<Pair> {
@@ -112,7 +123,9 @@ spec fn covers(costs: Costs, reward: Int, parties: [Int], cabs: [Int]) -> Bool {
     and (every price in cabs { price >= 0 })
     and every party, row in costs.rows {
       every cab, allowed in row {
-        if allowed is some(cost) { reward - cost <= parties[party] + cabs[cab] }
+        if allowed is some(cost) {
+          full_reward(costs, reward, party) - cost <= parties[party] + cabs[cab]
+        }
       }
     }
 }
@@ -123,9 +136,10 @@ fn covers_every_pair(costs: Costs, prices: Prices) -> Bool {
   if prices.parties.size != costs.rows.size or prices.cabs.size != costs.cab_count { return false }
   if prices.parties.any(price => price < 0) or prices.cabs.any(price => price < 0) { return false }
   for party, row in costs.rows {
+    extra = bonus(costs, prices.reward, party)
     for cab, allowed in row {
       cost = allowed else continue
-      if prices.reward - cost - prices.parties[party] > prices.cabs[cab] { return false }
+      if prices.reward - cost - prices.parties[party] > prices.cabs[cab] - extra { return false }
     }
   }
 
@@ -146,7 +160,7 @@ proof fn earns_at_most_the_prices(
   cabs: [Int],
 ) {
   require is_plan(costs, plan), covers(costs, reward, parties, cabs)
-  claim reward * plan.size - total_cost(costs, plan) <= parties.sum() + cabs.sum()
+  claim reward * score(costs, plan) - total_cost(costs, plan) <= parties.sum() + cabs.sum()
 
   each_price_counts_once(plan, parties, cabs)
 }
@@ -173,7 +187,7 @@ pub proof fn each_price_counts_once(plan: [Pair], parties: [Int], cabs: [Int]) {
 
 proof fn earns_all_the_prices(costs: Costs, plan: [Pair], prices: Prices) {
   require prices.support(costs, plan)
-  claim prices.reward * plan.size - total_cost(costs, plan)
+  claim prices.reward * score(costs, plan) - total_cost(costs, plan)
     == prices.parties.sum() + prices.cabs.sum()
 
   no_price_is_left_over(plan, prices.parties, prices.cabs)
@@ -204,7 +218,7 @@ pub proof fn no_price_is_left_over(plan: [Pair], parties: [Int], cabs: [Int]) {
 
 proof fn earning_more_is_better(costs: Costs, plan: [Pair], other: [Pair], reward: Int) {
   require outweighs(reward, plan.size)
-  require reward * other.size - total_cost(costs, other)
-    <= reward * plan.size - total_cost(costs, plan)
+  require reward * score(costs, other) - total_cost(costs, other)
+    <= reward * score(costs, plan) - total_cost(costs, plan)
   claim is_as_good(costs, plan, other)
 }

@@ -22,3 +22,10 @@ test "prices can't be rigged to pass a worse plan" {
   expect not shows_best(costs, worse, Prices { reward, parties: [reward - 1], cabs: [0, -4] })
   expect not shows_best(costs, [], Prices { reward: 0, parties: [0], cabs: [0, 0] })
 }
+
+test "a plan that passes over an urgent party is refused, at the prices that would otherwise pass it" {
+  costs = Costs { cab_count: 1, rows: [[1], [5]] }
+  (plan, prices) = hungarian.search(costs)
+  expect shows_best(costs, plan, prices)
+  expect not shows_best(Costs { ..costs, urgent: Set.of([1]) }, plan, prices)
+}

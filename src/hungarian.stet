@@ -1,12 +1,12 @@
-// Finds the plan that serves the most parties at the least cost, by the Hungarian method with
-// shortest augmenting paths. The worst case takes parties × cabs² steps.
+// Finds the plan that scores the most at the least cost, by the Hungarian method with shortest
+// augmenting paths. The worst case takes parties × cabs² steps.
 //
-// Serving a party earns a reward, less the cost of its cab. The reward is so large that one more
-// party outweighs any costs, so the plan that earns the most is the one that we want. Parties join
-// one at a time, and each sets off the cheapest chain of swaps that makes room for it.
+// Serving a party earns a reward, or two if it's urgent, less the cost of its cab. One more reward
+// outweighs any costs, so the plan that earns the most is the one that we want. Parties join one at
+// a time, and each sets off the cheapest chain of swaps that makes room for it.
 part hungarian_proofs, hungarian_ties
 
-import ./certificate { Prices, reward_for }
+import ./certificate { Prices, bonus, full_reward, reward_for }
 import ./plans { Cost, Costs, Pair, is_allowed }
 import ./reach { Reach }
 
@@ -71,7 +71,8 @@ pub fn search(costs: Costs) -> (List<Pair>, Prices) {
       and chains.takers.size == costs.cab_count
       and chains.is_settled.size == costs.cab_count
 
-    state.prices.parties[party] = reward  // No pair earns more than this.
+    // None of the party's pairs earns more than this.
+    state.prices.parties[party] = reward + bonus(costs, reward, party)
     (ending, length) = state.find_shortest_chain(costs, party, edit chains)
 
     spec before = state
@@ -84,7 +85,7 @@ pub fn search(costs: Costs) -> (List<Pair>, Prices) {
 
     // The rest is only for the proof about ties.
     spec swapped = state
-    state.reach = proof_only(swapped.reach_for_next(party + 1))
+    state.reach = proof_only(swapped.reach_for_next(costs, party + 1))
     proof spare_cabs_stay_out_of_reach(costs, swapped, state, party + 1)
   }
 
@@ -116,7 +117,7 @@ fn Search.find_shortest_chain(
   newcomer: Size,
   edit chains: Chains,
 ) -> (Ending, Int) {
-  proved require @is_placing(costs, newcomer), @prices.reward < unreached
+  proved require @is_placing(costs, newcomer), 2 * @prices.reward < unreached
   proved require chains.lengths.size == costs.cab_count
     and chains.takers.size == costs.cab_count
     and chains.is_settled.size == costs.cab_count
@@ -155,7 +156,7 @@ fn Search.find_shortest_chain(
     // Leaving a party out is a real ending from the first turn on, and isn't yet passed.
     invariant length <= left_out_length
     invariant left_out_length == unreached
-      or (left_out_length <= @prices.reward
+      or (left_out_length <= 2 * @prices.reward
         and @is_ending(chains, newcomer, :left_out(left_out), left_out_length))
     invariant left_out_length != unreached or party == newcomer
     decreases costs.cab_count - chains.settled_count()
@@ -167,7 +168,8 @@ fn Search.find_shortest_chain(
       left_out_length = without_party
     }
 
-    cab = @extend_chains(costs.rows[party], party, length, edit chains) else break
+    reward = @prices.reward + bonus(costs, @prices.reward, party)
+    cab = @extend_chains(costs.rows[party], party, reward, length, edit chains) else break
     length = chains.lengths[cab]
 
     // An earlier spare cab that was as near to the taker would have come first.
@@ -191,6 +193,7 @@ fn Search.extend_chains(
   self,
   row: [Cost?],
   party: Size,
+  reward: Int,  // with any bonus
   length: Int,
   edit chains: Chains,
 ) -> Size? {
@@ -199,14 +202,20 @@ fn Search.extend_chains(
   claim chains.fit(row.size)
 
   // The party becomes a cab's taker only if that makes the cab's chain shorter.
-  claim every cab in 0..row.size { @has_offered(row, party, length, old chains, chains, cab) }
+  claim every cab in 0..row.size {
+    @has_offered(row, party, reward, length, old chains, chains, cab)
+  }
+
   claim @is_nearest(chains, result, row.size)
 
-  base = length + @prices.parties[party] - @prices.reward
+  base = length + @prices.parties[party] - reward
   var nearest: Size? = none, shortest = unreached, is_spare = false
   for cab, allowed in row {
     invariant chains.fit(row.size)
-    invariant every done in 0..cab { @has_offered(row, party, length, old chains, chains, done) }
+    invariant every done in 0..cab {
+      @has_offered(row, party, reward, length, old chains, chains, done)
+    }
+
     invariant every later in cab..row.size {
       chains.lengths[later] == (old chains).lengths[later]
         and chains.takers[later] == (old chains).takers[later]

@@ -1,14 +1,14 @@
 import random
 import ./plans
 
-// How good a plan is. The least is the best: it has the fewest left waiting, then the least cost,
-// and then leaves the latest parties waiting.
+// How good a plan is. The least is the best: it has the fewest left waiting, with the urgent ones
+// counted twice, then the least cost, and then leaves the latest parties waiting.
 type Rank = (Int, Int, List<Bool>)
 
 fn rank_of(costs: Costs, plan: [Pair]) -> Rank {
   total = plan.sum(pair => Int(costs.rows[pair.party][pair.cab] else panic("a forbidden pair")))
   waits = List.filled_by(costs.rows.size, party => not plan.any(pair => pair.party == party))
-  (waits.count(is_waiting => is_waiting), total, waits)
+  (waits.count(is_waiting => is_waiting) + costs.urgent.count(party => waits[party]), total, waits)
 }
 
 // Tries every way to go on from `plan`, which has settled the parties before `party`.
@@ -39,8 +39,8 @@ fn expect_best(costs: Costs) {
   }
 }
 
-fn pairs_for(take rows: List<List<Cost?>>) -> List<(Int, Int)> {
-  (plan, _) = search(Costs { cab_count: rows[0].size, rows })
+fn pairs_for(take rows: List<List<Cost?>>, urgent: [Size] = []) -> List<(Int, Int)> {
+  (plan, _) = search(Costs { cab_count: rows[0].size, rows, urgent: Set.of(urgent) })
   plan.map(pair => (Int(pair.party), Int(pair.cab)))
 }
 
@@ -52,6 +52,13 @@ test "one more party outweighs any cost" {
   most = Cost.max_value()
   expect pairs_for([[0, most, none], [none, 0, most], [most, none, none]])
     == [(0, 1), (1, 2), (2, 0)]
+}
+
+test "an urgent party outweighs any cost, but has no claim on the nearest cab" {
+  most = Cost.max_value()
+  expect pairs_for([[0], [most], [0]], urgent: [1]) == [(1, 0)]
+  expect pairs_for([[0, most], [most, none], [none, 0]], urgent: [0, 1]) == [(0, 1), (1, 0)]
+  expect pairs_for([[1, 2], [2, 9]], urgent: [0]) == [(0, 1), (1, 0)]
 }
 
 test "a nearer party wins a cab, and an earlier one wins a tie" {
@@ -97,8 +104,7 @@ test "every 3 by 3 table of two costs and none gets its best plan" { expect_ever
 // Some ties only go wrong once two parties have to wait, which is rare in a square table.
 test "every 4 by 2 table of two costs and none gets its best plan" { expect_every_table_best(4, 2) }
 
-test "random tables of each shape up to 6 by 6 get their best plans" (seed: u64) {
-  var rng = random.new(seed)
+fn random_costs(edit rng: random.Rng) -> Costs {
   cab_count = rng.below(7)
   spread = [2, 5, 1000, 1 << 32][rng.below(4)]
   forbidden = rng.float()
@@ -106,5 +112,30 @@ test "random tables of each shape up to 6 by 6 get their best plans" (seed: u64)
     if rng.chance(forbidden) { none } else { some(Cost(rng.below(spread))) }
   }))
 
-  expect_best(Costs { cab_count, rows })
+  Costs { cab_count, rows }
+}
+
+test "random tables of each shape up to 6 by 6 get their best plans" (seed: u64) {
+  var rng = random.new(seed)
+  expect_best(random_costs(edit rng))
+}
+
+fn with_urgent_parties(costs: Costs, edit rng: random.Rng) -> Costs {
+  parties = List.filled_by(costs.rows.size, party => Size(party))
+  Costs { ..costs, urgent: Set.of(parties.filter(_ => rng.chance(0.5))) }
+}
+
+test "so do those with urgent parties" (seed: u64) {
+  var rng = random.new(seed)
+  costs = random_costs(edit rng)
+  expect_best(with_urgent_parties(costs, edit rng))
+}
+
+test "if everyone can be served, being urgent changes nobody's cab, even in a tie" (seed: u64) {
+  var rng = random.new(seed)
+  costs = random_costs(edit rng)
+  plan = plans.best_plan(costs)
+  if plan.size == costs.rows.size {
+    expect plans.best_plan(with_urgent_parties(costs, edit rng)) == plan
+  }
 }

@@ -38,7 +38,7 @@ spec fn Search.has_free_leftovers(self, newcomer: Size?, released: Size?) -> Boo
 
 // No price is out of range, and no pair with a party that has joined has negative slack.
 spec fn is_priced_fairly(costs: Costs, prices: Prices, joined: Int) -> Bool {
-  prices.are_in_range() and every party in 0..joined {
+  prices.are_in_range(costs) and every party in 0..joined {
     every cab in 0..costs.cab_count {
       if is_allowed(costs, party, cab) { prices.slack(costs, party, cab) >= 0 }
     }
@@ -124,7 +124,7 @@ spec fn Search.adds_up(self, costs: Costs, chains: Chains) -> Bool {
 // The settled cabs have parties and are no farther than `length`, and the others are no nearer.
 spec fn Search.is_settled_to(self, chains: Chains, length: Int) -> Bool {
   chains.fit(@party_of.size)
-    and 0 <= length <= @prices.reward
+    and 0 <= length <= 2 * @prices.reward
     and every cab, is_settled in chains.is_settled {
       if is_settled {
         @party_of[cab] is not none and 0 <= chains.lengths[cab] <= length
@@ -139,14 +139,14 @@ spec fn Search.has_offered(
   self,
   row: [Cost?],
   party: Size,
+  reward: Int,
   length: Int,
   before: Chains,
   after: Chains,
   cab: Int,
 ) -> Bool {
   if not (0 <= cab < row.size and before.fit(row.size) and after.fit(row.size)) { return false }
-  extended =
-    length + @prices.of_party(party) + @prices.of_cab(cab) + Int(row[cab] else 0) - @prices.reward
+  extended = length + @prices.of_party(party) + @prices.of_cab(cab) + Int(row[cab] else 0) - reward
   if not before.is_settled[cab] and row[cab] is not none and extended < before.lengths[cab] {
     after.lengths[cab] == extended and after.takers[cab] == party
   } else {
@@ -283,7 +283,7 @@ proof fn repricing_clears_the_chain(
   ending: Ending,
   length: Int,
 ) {
-  require before.is_placing(costs, newcomer), before.prices.reward < unreached
+  require before.is_placing(costs, newcomer), 2 * before.prices.reward < unreached
   require before.is_shortest(costs, chains, newcomer, length)
   require before.is_ending(chains, newcomer, ending, length)
   require before.is_repriced(chains, newcomer, length, after.prices)

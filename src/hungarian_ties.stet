@@ -145,11 +145,15 @@ spec fn gap_in(prices: [Int], top: Int) -> Int {
 
 // A chain without slack can't cross a gap in the cabs' prices. The spare cabs are below one, and
 // all that a waiting party can take are above it. So what's below may reach the next party.
-spec fn Search.reach_for_next(self, next: Int) -> Reach {
+spec fn Search.reach_for_next(self, costs: Costs, next: Int) -> Reach {
   gap = gap_in(@prices.cabs, @prices.reward)
   Reach {
     parties: range_list(0, @cab_of.size).map(party => {
-      if @prices.reward - @prices.of_party(party) < gap { next } else { @reach.of_party(party) }
+      if full_reward(costs, @prices.reward, party) - @prices.of_party(party) < gap {
+        next
+      } else {
+        @reach.of_party(party)
+      }
     }),
     cabs: range_list(0, @party_of.size).map(cab => {
       if @prices.of_cab(cab) < gap { next } else { @reach.of_cab(cab) }
@@ -162,7 +166,7 @@ proof fn spare_cabs_stay_out_of_reach(costs: Costs, before: Search, after: Searc
   require joined <= costs.rows.size
   require certificate.outweighs(before.prices.reward, min(costs.rows.size, costs.cab_count))
   require after.cab_of == before.cab_of, after.party_of == before.party_of
-  require after.prices == before.prices, after.reach == before.reach_for_next(joined)
+  require after.prices == before.prices, after.reach == before.reach_for_next(costs, joined)
   claim after.knows_reach(costs, joined, joined)
 
   // There's a gap, because too few cabs have a price to fill the range up to the reward.

@@ -7,8 +7,9 @@ import ./shift { max_parties }
 pub type Cost = u32
 
 // `rows[party][cab]` is the cost of sending that cab to that party, or none if it mustn't be sent.
-// Parties that have waited longer come first.
-pub data Costs { cab_count: Size, rows: List<List<Cost?>> }
+// Parties that have waited longer come first. Serving an urgent party counts as much as serving
+// two.
+pub data Costs { cab_count: Size, rows: List<List<Cost?>>, urgent: Set<Size> = Set() }
   where rows.size <= max_parties, every row in rows { row.size == cab_count }
 
 pub data Pair { party: Size, cab: Size }
@@ -57,14 +58,22 @@ pub spec fn is_in_order(plan: [Pair]) -> Bool {
   }
 }
 
-// `plan` serves more parties than `other`, or as many at no more cost.
+pub spec fn urgent_count(costs: Costs, plan: [Pair]) -> Int {
+  plan.count(pair => costs.urgent.has(pair.party))
+}
+
+// How many parties the plan serves, with the urgent ones counted twice.
+pub spec fn score(costs: Costs, plan: [Pair]) -> Int { plan.size + urgent_count(costs, plan) }
+
+// `plan` scores more than `other`, or as much at no more cost.
 pub spec fn is_as_good(costs: Costs, plan: [Pair], other: [Pair]) -> Bool {
-  plan.size > other.size
-    or (plan.size == other.size and total_cost(costs, plan) <= total_cost(costs, other))
+  score(costs, plan) > score(costs, other)
+    or (score(costs, plan) == score(costs, other)
+      and total_cost(costs, plan) <= total_cost(costs, other))
 }
 
 pub spec fn is_tie(costs: Costs, plan: [Pair], other: [Pair]) -> Bool {
-  plan.size == other.size and total_cost(costs, plan) == total_cost(costs, other)
+  score(costs, plan) == score(costs, other) and total_cost(costs, plan) == total_cost(costs, other)
 }
 
 // How many of the first so many parties the plan serves.

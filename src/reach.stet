@@ -84,10 +84,12 @@ proof fn wins_with_a_bonus(
 }
 
 spec fn earnings(costs: Costs, reward: Int, first: Int, pair: Pair) -> Int {
-  reward + Int(pair.party < first) - Int(plans.cost_of(costs, pair) else 0)
+  certificate.full_reward(costs, reward, pair.party)
+    + Int(pair.party < first)
+    - Int(plans.cost_of(costs, pair) else 0)
 }
 
 proof fn earnings_add_up(costs: Costs, reward: Int, first: Int, plan: [Pair]) {
   claim plan.sum(pair => earnings(costs, reward, first, pair))
-    == reward * plan.size + served_among(first, plan) - total_cost(costs, plan)
+    == reward * plans.score(costs, plan) + served_among(first, plan) - total_cost(costs, plan)
 }
