@@ -2,6 +2,7 @@
 part dispatch_proofs
 
 import ./plans { Cost, Costs, Pair }
+import ./priority
 import ./rules
 import ./shift { Place, Room, Seconds, Shift }
 
@@ -110,10 +111,11 @@ fn Dispatcher.best_round(self, shift: Shift, now: Int) -> List<Ride> {
   prove has_every_match(shift, @rides, now, parties, cabs)
 
   costs = @pickup_times(shift, parties, cabs)
-  plan = plans.best_plan(costs)
+  spec times = costs
+  plan = priority.best_plan(costs, rank_overdue(shift, parties, now))
   round = plan.map(pair => @ride_for(shift, parties[pair.party], cabs[pair.cab], now))
-  proof first_columns_are_first_cabs(shift, @rides, now, parties, cabs, costs, plan, round)
-  proof best_plan_is_best_round(shift, @rides, now, parties, cabs, costs, plan, round)
+  proof first_columns_are_first_cabs(shift, @rides, now, parties, cabs, times, plan, round)
+  proof best_plan_is_best_round(shift, @rides, now, parties, cabs, times, plan, round)
   round
 }
 
@@ -151,6 +153,17 @@ fn cabs_with_room(shift: Shift, cabs: [Size], rooms: [Room], parties: [Size]) ->
 
   wanted = rooms.filter(room => parties.any(party => room.holds(shift.parties[party])))
   cabs.filter(cab => wanted.has(shift.cabs[cab].room()))
+}
+
+// Returns where the overdue parties are in `parties`, by when they fell due and then in that order.
+fn rank_overdue(shift: Shift, parties: [Size], now: Int) -> List<Size> {
+  var keys = List<(Int, Size)>()
+  for row, party in parties {
+    if shift.overdue_by(party, now) is some(seconds) { keys.push((-seconds, row)) }
+  }
+
+  keys.sort()
+  keys.map(key => key.1)
 }
 
 fn Dispatcher.send(edit self, shift: Shift, now: Int, round: [Ride]) {

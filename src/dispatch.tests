@@ -1,5 +1,5 @@
 import random
-import ./samples { cab_at, call, crowded_shift, random_shift, street }
+import ./samples { cab_at, call, crowded_shift, due_time, random_shift, street, with_random_limits }
 import ./shift { Cab, Party }
 
 // Returns each ride's tick, party and cab.
@@ -53,6 +53,29 @@ test "a call in the far future doesn't take a tick at a time to reach" {
     == [(Int(last), 0, 0), (Int(last) + 100, 1, 0)]
 }
 
+test "overdue parties go by when they fell due, then by call, and then by the order of the file" {
+  parties = [
+    Party { ..call(1, 0, 0), overdue_after: 50 },
+    Party { ..call(10, 2, 0), overdue_after: 30 },
+    Party { ..call(20, 1, 0), overdue_after: 20 },
+    Party { ..call(20, 0, 0), overdue_after: 20 },
+    Party { ..call(30, 3, 0), overdue_after: 0 },
+  ]
+
+  expect on_street([cab_at(0)], parties).map(ride => ride.1) == [4, 1, 2, 3, 0]
+}
+
+test "a party goes first at the tick on which it falls due, and not a second sooner" {
+  (limit, first) = each((59, 0), (60, 1))
+  parties = [Party { ..call(1, 4, 0), overdue_after: Seconds(limit) }, call(2, 0, 0)]
+  expect on_street([cab_at(0)], parties)[0] == (60, first, 0)
+}
+
+test "an overdue party that no cab can carry holds nobody up" {
+  parties = [Party { ..call(0, 0, 1, seats: 5), overdue_after: 0 }, call(0, 2, 1)]
+  expect on_street([cab_at(0)], parties) == [(0, 1, 0)]
+}
+
 // The model's cab, which it moves as the rides say.
 type Taxi { cab: Cab, place: Place, busy_until: Int = 0 }
 
@@ -60,18 +83,35 @@ fn has_room(cab: Cab, party: Party) -> Bool {
   party.seats <= cab.seats and party.wheelchairs <= cab.wheelchairs
 }
 
-// Tries every plan. Returns the fewest parties that can be left waiting, the least pickup time that
-// does that, and whether each party is left if the earliest callers win the ties.
-fn best_possible(shift: Shift, waiting: [Party], free: [Taxi]) -> (Int, Int, List<Bool>) {
-  party = waiting.first() else return (0, 0, [])
-  (left, time, is_left) = best_possible(shift, waiting[1..], free)
-  var best = (left + 1, time, [true] + is_left)
+// What leaving each party waiting counts against a plan. An overdue party outweighs all the lower
+// ones together, and the others weigh nothing.
+fn weights_of(shift: Shift, waiting: [Size], now: Int) -> List<Int> {
+  ranks = waiting.map(at => {
+    party = shift.parties[at]
+    (due_time(shift, party) else now + 1, party.called, at)
+  })
+
+  ranks.map(rank => if rank.0 <= now { 2.pow(ranks.count(other => other > rank)) } else { 0 })
+}
+
+// Tries every plan. Returns the fewest parties that can be left waiting, the least that those can
+// weigh, the least pickup time that does both, and whether each party is left if the earliest
+// callers win the ties.
+fn best_possible(
+  shift: Shift,
+  waiting: [Party],
+  weights: [Int],
+  free: [Taxi],
+) -> (Int, Int, Int, List<Bool>) {
+  party = waiting.first() else return (0, 0, 0, [])
+  (left, weight, time, is_left) = best_possible(shift, waiting[1..], weights[1..], free)
+  var best = (left + 1, weight + weights[0], time, [true] + is_left)
   for at, taxi in free {
     if not has_room(taxi.cab, party) { continue }
-    (others_left, others_time, is_other_left) =
-      best_possible(shift, waiting[1..], free[..at] + free[at + 1..])
+    (others_left, others_weight, others_time, is_other_left) =
+      best_possible(shift, waiting[1..], weights[1..], free[..at] + free[at + 1..])
     drive = shift.travel[taxi.place][party.pickup]
-    option = (others_left, others_time + drive, [false] + is_other_left)
+    option = (others_left, others_weight, others_time + drive, [false] + is_other_left)
     if option < best { best = option }
   }
 
@@ -82,14 +122,17 @@ fn expect_right_replay(shift: Shift, step: Int) {
   rides = replay(shift, Step(step))
 
   var taxis = shift.cabs.map(cab => Taxi { cab, place: cab.start })
-  var unserved = List.filled_by(shift.parties.size, party => party), seen = List<Ride>()
+  var unserved = List.filled_by(shift.parties.size, party => Size(party)), seen = List<Ride>()
   for now in 0..700 by step {  // Eight rides can't take longer.
     waiting = unserved.filter(party => shift.parties[party].called <= now)
     free = taxis.filter(taxi => taxi.busy_until <= now)
-    best = best_possible(shift, waiting.map(party => shift.parties[party]), free)
+    weights = weights_of(shift, waiting, now)
+    best = best_possible(shift, waiting.map(party => shift.parties[party]), weights, free)
     sent = rides.filter(ride => ride.sent == now)
     is_left = waiting.map(party => not sent.any(ride => ride.party == party))
-    expect (waiting.size - sent.size, sent.sum(ride => ride.picked_up - now), is_left) == best
+    weight = List.filled_by(waiting.size, at => weights[at] * Int(is_left[at])).sum()
+    expect (waiting.size - sent.size, weight, sent.sum(ride => ride.picked_up - now), is_left)
+      == best
     expect Set.of(sent.map(ride => ride.cab)).size == sent.size
     expect sent.map(ride => ride.party).is_sorted()
 
@@ -131,4 +174,11 @@ test "so does every tick of a crowded shift, where many plans tie" (seed: u64) {
   var rng = random.new(seed)
   shift = crowded_shift(edit rng)
   expect_right_replay(shift, 1 + rng.below(3))
+}
+
+test "so does every tick of either kind of shift, whatever the limits" (seed: u64) {
+  var rng = random.new(seed)
+  shift = if each(false, true) { crowded_shift(edit rng) } else { random_shift(edit rng) }
+  limited = with_random_limits(shift, edit rng)
+  expect_right_replay(limited, 1 + rng.below(7))
 }

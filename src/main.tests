@@ -130,3 +130,98 @@ test "output that's lost is reported" with scenarios {
     expect process.wait_for_exit(1m) == 3
   })
 }
+
+fn expect_in_town(cabs: Str, requests: Str, options: Str, report: Str) {
+  scenarios.run(main, autostart: false, () => {
+    write_file("cabs", "cab,start,seats,wheelchairs\n" + cabs)
+    write_file("requests", requests)
+    write_file(
+      "travel",
+      "from,Centre,Market,Village\nCentre,0,300,900\nMarket,300,0,720\nVillage,900,720,0\n",
+    )
+    expect run_command("cabs requests travel {options}") == CommandResult { stdout: "{report}\n" }
+  })
+}
+
+test "a far-off party goes first once it's overdue" with scenarios {
+  requests = """
+    Adams,08:00,Village,Centre,1,0
+    Baker,08:00,Centre,Market,1,0
+    Chen,08:04,Market,Centre,1,0
+    Diaz,08:09,Centre,Market,1,0
+    Evans,08:35:01,Village,Market,1,0
+    Fox,08:44,Market,Centre,1,0
+    """
+  report = """
+    TICK      PARTY  CAB     FROM    PICKUP   AT        DROP-OFF  AT        TO PICKUP  WAITED   OVERDUE
+    08:00:00  Baker  saloon  Centre  Centre   08:00:00  Market    08:05:00  0:00:00    0:00:00  -
+    08:05:00  Chen   saloon  Market  Market   08:05:00  Centre    08:10:00  0:00:00    0:01:00  -
+    08:10:00  Adams  saloon  Centre  Village  08:25:00  Centre    08:40:00  0:15:00    0:25:00  0:00:00
+    08:40:00  Diaz   saloon  Centre  Centre   08:40:00  Market    08:45:00  0:00:00    0:31:00  0:21:00
+    08:45:00  Fox    saloon  Market  Market   08:45:00  Centre    08:50:00  0:00:00    0:01:00  -
+    08:50:00  Evans  saloon  Centre  Village  09:05:00  Market    09:17:00  0:15:00    0:29:59  0:04:59
+
+    Served 6 of 6 parties.
+    Total time to pickups: 0:30:00
+    Longest wait: 0:31:00 (Diaz)
+    """
+  expect_in_town("saloon,Centre,4,0\n", request_header + requests, "--overdue 600", report)
+}
+
+test "an overdue party gives up the nearer cab so that more are served" with scenarios {
+  requests = """
+    Adams,07:51,Centre,Market,1,0
+    Baker,07:58,Market,Village,0,1
+    Chen,08:01,Centre,Market,0,1
+    Diaz,08:02,Village,Centre,0,1
+    Evans,08:06,Centre,Market,1,0
+    """
+  report = """
+    TICK      PARTY  CAB     FROM     PICKUP   AT        DROP-OFF  AT        TO PICKUP  WAITED   OVERDUE
+    08:00:00  Adams  saloon  Village  Centre   08:15:00  Market    08:20:00  0:15:00    0:24:00  0:04:00
+    08:00:00  Baker  van     Centre   Market   08:05:00  Village   08:17:00  0:05:00    0:07:00  -
+    08:20:00  Chen   van     Village  Centre   08:35:00  Market    08:40:00  0:15:00    0:34:00  0:14:00
+    08:20:00  Evans  saloon  Market   Centre   08:25:00  Market    08:30:00  0:05:00    0:19:00  0:09:00
+    08:40:00  Diaz   van     Market   Village  08:52:00  Centre    09:07:00  0:12:00    0:50:00  0:33:00
+
+    Served 5 of 5 parties.
+    Total time to pickups: 0:52:00
+    Longest wait: 0:50:00 (Diaz)
+    """
+  expect_in_town(
+    "van,Centre,3,1\nsaloon,Village,4,0\n",
+    request_header + requests,
+    "--overdue 300 --tick 600",
+    report,
+  )
+}
+
+test "all three kinds of limit in one shift" with scenarios {
+  requests = """
+    Adams,07:31,Centre,Centre,0,1,
+    Baker,07:45,Centre,Centre,1,0,
+    Chen,07:40,Market,Centre,1,0,600
+    Diaz,07:48,Village,Centre,0,1,0
+    Evans,07:32,Centre,Centre,1,0,4294967295
+    Fox,07:45,Centre,Centre,2,0,
+    """
+  report = """
+    TICK      PARTY  CAB  FROM    PICKUP   AT        DROP-OFF  AT        TO PICKUP  WAITED   OVERDUE
+    08:00:00  Diaz   van  Centre  Village  08:15:00  Centre    08:30:00  0:15:00    0:27:00  0:12:00
+    08:30:00  Chen   van  Centre  Market   08:35:00  Centre    08:40:00  0:05:00    0:55:00  0:40:00
+    09:00:00  Baker  van  Centre  Centre   09:00:00  Centre    09:00:00  0:00:00    1:15:00  1:10:00
+    09:30:00  Fox    van  Centre  Centre   09:30:00  Centre    09:30:00  0:00:00    1:45:00  1:40:00
+    10:00:00  Adams  van  Centre  Centre   10:00:00  Centre    10:00:00  0:00:00    2:29:00  2:09:00
+    10:30:00  Evans  van  Centre  Centre   10:30:00  Centre    10:30:00  0:00:00    2:58:00  -
+
+    Served 6 of 6 parties.
+    Total time to pickups: 0:20:00
+    Longest wait: 2:58:00 (Evans)
+    """
+  expect_in_town(
+    "van,Centre,3,1\n",
+    limit_header + requests,
+    "--overdue 300 --wheelchair-overdue 1200 --tick 1800",
+    report,
+  )
+}
