@@ -12,13 +12,14 @@ import ./shift { Limits, Seconds, Shift }
 // with the least total time to their pickups. The files are CSV, with a header.
 data Options {
   cabs: cli.File,  // has the columns cab, start, seats and wheelchairs
-  // has party, called (HH:MM or HH:MM:SS), pickup, destination, seats and wheelchairs, and may have
-  // overdue_after, a party's own limit in seconds
+  // has party, called (HH:MM or HH:MM:SS), pickup, destination, seats and wheelchairs,
+  // and may have overdue_after, a party's own limit in seconds
   requests: cli.File,
   travel: cli.File,  // has the seconds from each row's place to each column's
   tick: dispatch.Step = 60,  // seconds from one tick to the next
   overdue: Seconds?,  // a party is overdue this long after its call, unless it has another limit
   wheelchair_overdue: Seconds?,  // the limit for a party that needs a wheelchair space
+  waits: Bool,  // add a table of waits, for wheelchair parties, the others and all
 }
 
 Options is cli.Cli {
@@ -27,7 +28,8 @@ Options is cli.Cli {
   travel as "TRAVEL",
   tick as "--tick SECONDS",
   overdue as "--overdue SECONDS",
-  wheelchair_overdue as "--wheelchair-overdue SECONDS"
+  wheelchair_overdue as "--wheelchair-overdue SECONDS",
+  waits as "--waits"
 }
 
 type BadInput { message: Text }
@@ -65,7 +67,9 @@ fn main() -> u8 {
     if io.write_stdout failed _ {
       result == 3
     } else {
-      result == 0 and io.printed() == report.text(loaded, dispatch.replay(loaded, given.tick)).bytes
+      result == 0
+        and io.printed()
+          == report.text(loaded, dispatch.replay(loaded, given.tick), given.waits).bytes
     }
   }
 
@@ -77,7 +81,7 @@ fn main() -> u8 {
   }
 
   rides = dispatch.replay(shift, options.tick)
-  io.write_stdout(report.text(shift, rides)) catch e {
+  io.write_stdout(report.text(shift, rides, options.waits)) catch e {
     return io.report(3, "cabs: the output is incomplete: {e}")
   }
 

@@ -29,6 +29,19 @@ test "the example" with scenarios {
   })
 }
 
+test "--waits adds its table between the summary and those who weren't served" with scenarios {
+  with_example(() => {
+    waits = """
+      GROUP       SERVED  OVERDUE  MEDIAN   P95      LONGEST
+      wheelchair  1       0        0:06:00  0:06:00  0:06:00
+      other       4       0        0:04:00  0:19:00  0:19:00
+      all         5       0        0:04:30  0:19:00  0:19:00
+      """
+    report = example_report.utf8_lossy().replace("Not served", "{waits}\n\nNot served")
+    expect run_command("cabs requests travel --waits") == CommandResult { stdout: report }
+  })
+}
+
 test "--tick sets when cabs are sent, and a shift may run past midnight" with scenarios {
   with_example(() => {
     write_file("requests", request_header + "Owl,23:56,Market,Depot,0,1\n")
@@ -224,4 +237,67 @@ test "all three kinds of limit in one shift" with scenarios {
     "--overdue 300 --wheelchair-overdue 1200 --tick 1800",
     report,
   )
+}
+
+test "--waits shows what a wheelchair limit does to each group" with scenarios {
+  requests = """
+    Adams,07:59,Centre,Market,1,0
+    Baker,07:59,Market,Centre,2,0
+    Chen,08:02:30,Village,Centre,1,1
+    Diaz,08:03,Centre,Market,0,2
+    Evans,08:20,Village,Market,0,1
+    """
+  report = """
+    TICK      PARTY  CAB  FROM    PICKUP   AT        DROP-OFF  AT        TO PICKUP  WAITED   OVERDUE
+    07:59:00  Adams  van  Centre  Centre   07:59:00  Market    08:04:00  0:00:00    0:00:00  -
+    08:04:00  Chen   van  Market  Village  08:16:00  Centre    08:31:00  0:12:00    0:13:30  0:01:30
+    08:31:00  Evans  van  Centre  Village  08:46:00  Market    08:58:00  0:15:00    0:26:00  0:11:00
+    08:58:00  Baker  van  Market  Market   08:58:00  Centre    09:03:00  0:00:00    0:59:00  -
+
+    Served 4 of 5 parties.
+    Total time to pickups: 0:27:00
+    Longest wait: 0:59:00 (Baker)
+
+    GROUP       SERVED  OVERDUE  MEDIAN   P95      LONGEST
+    wheelchair  2       2        0:13:30  0:26:00  0:26:00
+    other       2       0        0:00:00  0:59:00  0:59:00
+    all         4       2        0:13:30  0:59:00  0:59:00
+
+    Not served: Diaz. No cab has 0 seats and 2 wheelchair spaces.
+    """
+  expect_in_town(
+    "van,Centre,3,1\n",
+    request_header + requests,
+    "--wheelchair-overdue 0 --waits",
+    report,
+  )
+}
+
+test "one party's own limit takes it past eleven earlier ones" with scenarios {
+  var requests: Text = limit_header
+  for number in 1..=22 {
+    requests.add("P{number},08:00,Centre,Centre,1,0,{if number == 22 { "600" } else { "" }}\n")
+  }
+
+  var report = "TICK      PARTY  CAB     FROM    PICKUP  AT        DROP-OFF  AT        TO PICKUP  WAITED   OVERDUE\n"
+  for minute in 0..22 {
+    number = if minute < 10 { minute + 1 } else if minute == 10 { 22 } else { minute }
+    time = "8:{minute.zero_pad(2)}:00"
+    report.add(
+      "0{time}  {"P{number}".pad_end(5)}  saloon  Centre  Centre  0{time}  Centre    0{time}  "
+        + "0:00:00    0:{minute.zero_pad(2)}:00  {if number == 22 { "0:00:00" } else { "-" }}\n"
+    )
+  }
+
+  below = """
+    Served 22 of 22 parties.
+    Total time to pickups: 0:00:00
+    Longest wait: 0:21:00 (P21)
+
+    GROUP       SERVED  OVERDUE  MEDIAN   P95      LONGEST
+    wheelchair  0       0        -        -        -
+    other       22      1        0:10:00  0:20:00  0:21:00
+    all         22      1        0:10:00  0:20:00  0:21:00
+    """
+  expect_in_town("saloon,Centre,4,0\n", requests, "--waits", "{report}\n{below}")
 }

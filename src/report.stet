@@ -1,4 +1,5 @@
-// Lays out a replay for the dispatcher: the assignments, a summary, and who wasn't served.
+// Lays out a replay for the dispatcher: the assignments, a summary, the waits and who wasn't
+// served.
 import unicode
 import ./clock
 import ./dispatch { Ride }
@@ -14,7 +15,7 @@ spec fn is_printable(shift: Shift, rides: [Ride]) -> Bool {
     and rides.size <= shift.parties.size
 }
 
-pub fn text(shift: Shift, rides: [Ride]) -> Text {
+pub fn text(shift: Shift, rides: [Ride], shows_waits: Bool = false) -> Text {
   proved require is_printable(shift, rides), rules.nobody_is_forgotten(shift, rides)
   claim terminates
   claim never panics
@@ -25,8 +26,14 @@ pub fn text(shift: Shift, rides: [Ride]) -> Text {
     unicode.format_table(table_rows(shift, rides), []) + "\n"
   }
 
+  spec waits = if shows_waits {
+    "\n" + unicode.format_table(wait_rows(shift, rides), [])
+  } else {
+    []
+  }
+
   spec below = if wording.unserved(shift).is_empty() { [] } else { "\n" + wording.unserved(shift) }
-  claim result == above + summary(shift, rides) + below
+  claim result == above + summary(shift, rides) + waits + below
 
   var report = ""
   if not rides.is_empty() {
@@ -34,6 +41,10 @@ pub fn text(shift: Shift, rides: [Ride]) -> Text {
   }
 
   report.add(summary(shift, rides))
+  if shows_waits {
+    report.add("\n" + unicode.format_table(wait_rows(shift, rides), []))
+  }
+
   lines = unserved(shift, rides)
   if not lines.is_empty() { report.add("\n{lines}") }
   report
@@ -83,6 +94,34 @@ fn summary(shift: Shift, rides: [Ride]) -> Text {
   served
     + "Total time to pickups: {clock.span(rides.sum(time_to_pickup))}\n"
     + "Longest wait: {clock.span(wait(shift, longest))} ({shift.parties[longest.party].name})\n"
+}
+
+// Returns a header, and then a row for each group of parties.
+fn wait_rows(shift: Shift, rides: [Ride]) -> List<List<Text>> {
+  [
+    ["GROUP", "SERVED", "OVERDUE", "MEDIAN", "P95", "LONGEST"],
+    wait_row(shift, "wheelchair", rides.filter(ride => shift.parties[ride.party].wheelchairs > 0)),
+    wait_row(shift, "other", rides.filter(ride => shift.parties[ride.party].wheelchairs == 0)),
+    wait_row(shift, "all", rides),
+  ]
+}
+
+fn wait_row(shift: Shift, group: Str, rides: [Ride]) -> List<Text> {
+  overdue = rides.count(ride => shift.overdue_by(ride.party, ride.sent) is not none)
+  waits = rides.map(ride => wait(shift, ride)).sorted()
+  [
+    group,
+    rides.size.with_commas(),
+    overdue.with_commas(),
+    span_or_dash(percentile(waits, 50)),
+    span_or_dash(percentile(waits, 95)),
+    span_or_dash(percentile(waits, 100)),
+  ]
+}
+
+// Returns the wait that's so far along the sorted list, rounding up, or none if it's empty.
+fn percentile(waits: [Int], percent: Int) -> Int? {
+  if waits.is_empty() { none } else { waits[(waits.size * percent).ceil_div(100) - 1] }
 }
 
 // A replay only ends with a party unserved if no cab can carry it.

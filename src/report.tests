@@ -3,8 +3,8 @@ import ./dispatch { Step }
 import ./samples { cab_at, call, due_time, random_shift, street, with_random_limits }
 import ./shift { Limits }
 
-fn report_lines(shift: Shift) -> List<Text> {
-  text(shift, dispatch.replay(shift, 60)).lines().map(line => copy line)
+fn report_lines(shift: Shift, shows_waits: Bool = false) -> List<Text> {
+  text(shift, dispatch.replay(shift, 60), shows_waits).lines().map(line => copy line)
 }
 
 test "every party that wasn't served is listed, with what it needs" {
@@ -64,13 +64,60 @@ test "either limit option or the column adds OVERDUE, even if it applies to nobo
     == [report_lines(plain)[0] + "   OVERDUE", report_lines(plain)[1] + "  {cell}"]
 }
 
+test "the waits have all three rows, even if nobody is served" {
+  expect report_lines(street([], [call(0, 0, 1)]), shows_waits: true) == [
+    "Served 0 of 1 party.",
+    "",
+    "GROUP       SERVED  OVERDUE  MEDIAN  P95  LONGEST",
+    "wheelchair  0       0        -       -    -",
+    "other       0       0        -       -    -",
+    "all         0       0        -       -    -",
+    "",
+    "Not served: party0. No cab has 1 seat and 0 wheelchair spaces.",
+  ]
+}
+
+test "the median and P95 are rounded up, and only if they fall between two waits" {
+  (count, median, p95) =
+    each((1, 1, 1), (2, 1, 2), (3, 2, 3), (19, 10, 19), (20, 10, 19), (21, 11, 20), (100, 50, 95))
+  waits = List.filled_by(count, at => at + 1)
+  expect [50, 95, 100].map(percent => percentile(waits, percent)) == [median, p95, count]
+}
+
+test "the counts of the waits have commas" {
+  parties = List.filled_by(1001, at => call(u32(at * 60), 0, 0, wheelchairs: Size(min(at, 1))))
+  shift = Shift { ..street([cab_at(0, wheelchairs: 1)], parties), limits: Limits { wheelchair: 0 } }
+  expect report_lines(shift, shows_waits: true).last_items(3) == [
+    "wheelchair  1,000   1,000    0:00:00  0:00:00  0:00:00",
+    "other       1       0        0:00:00  0:00:00  0:00:00",
+    "all         1,001   1,000    0:00:00  0:00:00  0:00:00",
+  ]
+}
+
 // A random shift is over within an hour.
 fn model_span(seconds: Int) -> Text {
   "0:{(seconds / 60).zero_pad(2)}:{(seconds % 60).zero_pad(2)}"
 }
 
+fn model_waits(shift: Shift, group: Str, rides: [Ride]) -> Text {
+  if rides.is_empty() { return "{group} 0 0 - - -" }
+  overdue = rides.count(
+    ride => due_time(shift, shift.parties[ride.party]) is some(due) and due <= ride.sent
+  )
+  waits = rides.map(ride => ride.picked_up - shift.parties[ride.party].called)
+
+  // Each is the shortest wait that so many twentieths of the waits don't exceed.
+  times = [10, 19, 20].map(twentieths => {
+    enough =
+      waits.filter(wait => 20 * waits.count(other => other <= wait) >= twentieths * waits.size)
+    model_span(enough.min() else panic("the longest is always enough"))
+  })
+
+  "{group} {rides.size} {overdue} {times.join(" ")}"
+}
+
 // The report's lines, with one space between columns.
-fn model_lines(shift: Shift, rides: [Ride]) -> List<Text> {
+fn model_lines(shift: Shift, rides: [Ride], shows_waits: Bool) -> List<Text> {
   var lines = List<Text>(), total = 0, longest = -1, longest_name = ""
   has_overdue = shift.has_limit_column or shift.limits != Limits {}
   for ride in rides {
@@ -107,6 +154,17 @@ fn model_lines(shift: Shift, rides: [Ride]) -> List<Text> {
     lines.push("Longest wait: {model_span(longest)} ({longest_name})")
   }
 
+  if shows_waits {
+    wheelchair = rides.filter(ride => shift.parties[ride.party].wheelchairs != 0)
+    lines.append([
+      "",
+      "GROUP SERVED OVERDUE MEDIAN P95 LONGEST",
+      model_waits(shift, "wheelchair", wheelchair),
+      model_waits(shift, "other", rides.filter(ride => not wheelchair.has(ride))),
+      model_waits(shift, "all", rides),
+    ])
+  }
+
   // These come from the fleet and not from the rides, so that "No cab has" is checked too.
   too_large = shift.parties.filter(party => {
     shift.cabs.all(cab => cab.seats < party.seats or cab.wheelchairs < party.wheelchairs)
@@ -128,6 +186,7 @@ test "every word of a random shift's report is right" (seed: u64) {
   var shift = random_shift(edit rng)
   if each(false, true) { shift = with_random_limits(shift, edit rng) }
   rides = dispatch.replay(shift, Step(1 + rng.below(7)))
-  expect text(shift, rides).lines().map(line => line.words().list().join(" "))
-    == model_lines(shift, rides)
+  shows_waits = each(false, true)
+  expect text(shift, rides, shows_waits).lines().map(line => line.words().list().join(" "))
+    == model_lines(shift, rides, shows_waits)
 }
