@@ -107,8 +107,81 @@ def city(cab_count, party_count):
     assert sorted(int(ride[1]) for ride in rides) == servable
 
 
-def processor_time(travel, cabs, parties, tick):
-    command = command_for(travel, cabs, parties) + ["--tick", str(tick)]
+def replay_with_limits(title, travel, cabs, parties, *options):
+    """Returns the rides and the table of waits, each as rows of cells."""
+    began = time.monotonic()
+    report = subprocess.check_output(command_for(travel, cabs, parties) + ["--waits", *options], text=True)
+    print(f"{title}: {time.monotonic() - began:.2f} s")
+    rides, _, waits = report.split("\n\n")[:3]
+    return [[line.split() for line in table.splitlines()[1:]] for table in (rides, waits)]
+
+
+def overdue_products(size):
+    """The hard tick again, with half as many parties again, all overdue. The farthest called first, so
+    they're the ones to be served, and they still get the cabs in opposite order."""
+    count = size * 3 // 2
+    travel = [[i * j for j in range(count)] for i in range(count)]
+    cabs = [(i, 4, 0) for i in range(size)]
+    parties = [(count - i, i, i, 1, 0) for i in range(count)]
+    rides, _ = replay_with_limits(f"{size} cabs and {count} overdue parties in one hard tick",
+                                  travel, cabs, parties, "--overdue", "0", "--tick", "3600")
+    first = [(int(ride[1]), int(ride[2])) for ride in rides if ride[0] == "01:00:00"]
+    assert first == [(count - 1 - i, i) for i in range(size)]
+
+
+def take_in_turn(needs, rooms):
+    """Returns the parties that can each be served together with those taken before. `needs` has
+    each one's seats and wheelchair spaces, and `rooms` has each free cab's."""
+    holders = {}
+
+    def place(party, tried):
+        fitting = [cab for cab, room in enumerate(rooms)
+                   if room[0] >= needs[party][0] and room[1] >= needs[party][1]]
+        for cab in sorted(fitting, key=holders.__contains__):
+            if cab not in tried:
+                tried.add(cab)
+                if cab not in holders or place(holders[cab], tried):
+                    holders[cab] = party
+                    return True
+        return False
+
+    return [party for party in needs if len(holders) < len(rooms) and place(party, set())]
+
+
+def rush(cab_count, party_count):
+    """Two hours with far more calls than cabs. Each tick has to serve as many parties as a plain
+    matching does, and the same overdue ones."""
+    rng = random.Random(2)
+    cabs = [(rng.randrange(300), rng.choice([3, 4, 4, 7]), int(rng.random() < 0.1)) for _ in range(cab_count)]
+    parties = [(rng.randrange(7200), rng.randrange(300), rng.randrange(300),
+                rng.choice([1, 1, 1, 2, 4, 6]), int(rng.random() < 0.15)) for _ in range(party_count)]
+    due = [called + (600 if spaces else 2400) for called, _, _, _, spaces in parties]
+    rides, waits = replay_with_limits(f"a rush of {party_count} for {cab_count} cabs", city_travel(rng), cabs, parties,
+                                      "--overdue", "2400", "--wheelchair-overdue", "600", "--tick", "300")
+
+    free_from = [0] * cab_count
+    unserved = sorted(range(party_count), key=lambda i: (due[i], parties[i][0], i))
+    for now in range(0, seconds(rides[-1][0]) + 1, 300):
+        sent = {int(ride[1]): ride for ride in rides if seconds(ride[0]) == now}
+        best = take_in_turn({i: parties[i][3:] for i in unserved if parties[i][0] <= now},
+                            [cab[1:] for cab, since in zip(cabs, free_from) if since <= now])
+        assert len(sent) == len(best)
+        assert {i for i in sent if due[i] <= now} == {i for i in best if due[i] <= now}
+        for i, ride in sent.items():
+            assert ride[10] == (clock(now - due[i]) if due[i] <= now else "-")
+            free_from[int(ride[2])] = seconds(ride[7])
+        unserved = [i for i in unserved if i not in sent]
+    assert not unserved
+
+    for row, (group, spaces) in zip(waits, [("wheelchair", [1]), ("other", [0]), ("all", [0, 1])], strict=True):
+        own = [ride for ride in rides if parties[int(ride[1])][4] in spaces]
+        times = sorted(seconds(ride[9]) for ride in own)
+        assert row == [group, f"{len(own):,}", f"{sum(ride[10] != '-' for ride in own):,}",
+                       *(clock(times[(len(own) * percent + 99) // 100 - 1]) for percent in (50, 95, 100))]
+
+
+def processor_time(travel, cabs, parties, tick, options):
+    command = command_for(travel, cabs, parties) + ["--tick", str(tick), *options]
     before = os.times().children_user
     subprocess.run(command, stdout=subprocess.DEVNULL, check=True)
     return os.times().children_user - before
@@ -120,19 +193,20 @@ def busy_day(rng, needs):
             for _ in range(30_000)]
 
 
-def expect_no_slowdown(title, travel, cabs, parties, tick):
+def expect_no_slowdown(title, travel, cabs, parties, tick, options=()):
     """A fleet that's short of room mustn't take far longer than one whose every cab fits everyone.
     Both are timed here, so that the machine's speed doesn't matter."""
-    roomy = processor_time(travel, [(start, 99, 99) for start, _, _ in cabs], parties, tick)
-    short = processor_time(travel, cabs, parties, tick)
+    roomy = processor_time(travel, [(start, 99, 99) for start, _, _ in cabs], parties, tick, options)
+    short = processor_time(travel, cabs, parties, tick, options)
     print(f"{title}, --tick {tick}: {short:.2f} s, or {roomy:.2f} s with room for everyone")
     assert short <= 15 * roomy, "the parties that are kept waiting slow the replay down"
 
 
-def no_wheelchair_cab():
+def no_wheelchair_cab(*options):
     rng = random.Random(1)
     parties = busy_day(rng, [(1, 0)] * 19 + [(1, 1)])
-    expect_no_slowdown("no wheelchair cab", city_travel(rng), [(0, 4, 0)] * 900, parties, tick=10)
+    title = " ".join(["no wheelchair cab", *options])
+    expect_no_slowdown(title, city_travel(rng), [(0, 4, 0)] * 900, parties, tick=10, options=options)
 
 
 def shortage(seed):
@@ -151,6 +225,9 @@ def shortage(seed):
 products(900)
 city(500, 30_000)
 city(300, 60_000)  # There are far too few cabs, so thousands wait at each tick.
+overdue_products(600)
+rush(300, 3000)
 no_wheelchair_cab()
+no_wheelchair_cab("--overdue", "0")
 for seed in range(12):
     shortage(seed)
