@@ -72,13 +72,18 @@ pub fn shows_best(costs: Costs, plan: [Pair], prices: Prices) -> Bool {
   }
 
   // It passes what a search should find.
-  claim if prices.support(costs, plan) and outweighs(prices.reward, plan.size) { result }
+  claim if prices.support(costs, plan)
+      and outweighs(prices.reward, min(costs.rows.size, costs.cab_count)) {
+    result
+  }
+
   claim never panics
 
   proof if prices.support(costs, plan) { earns_all_the_prices(costs, plan, prices) }
   cost = checked_cost(costs, plan) else return false
   proof plans.size_is_limited(costs, plan)
-  if prices.reward < reward_for(plan.size) or not covers_every_pair(costs, prices) { return false }
+  if prices.reward < reward_for(min(costs.rows.size, costs.cab_count)) { return false }
+  if not covers_every_pair(costs, prices) { return false }
   reward_count = plan.size + plan.count(pair => costs.urgent.has(pair.party))
   earnings = i128(prices.reward) * reward_count - cost
   if earnings != total(prices.parties) + total(prices.cabs) { return false }
@@ -163,6 +168,17 @@ proof fn earns_at_most_the_prices(
   claim reward * score(costs, plan) - total_cost(costs, plan) <= parties.sum() + cabs.sum()
 
   each_price_counts_once(plan, parties, cabs)
+  sum_le(plan, pair => earned_by(costs, reward, pair), pair => price_of(pair, parties, cabs))
+  earnings_follow_the_score(costs, reward, plan)
+}
+
+pub spec fn earned_by(costs: Costs, reward: Int, pair: Pair) -> Int {
+  full_reward(costs, reward, pair.party) - Int(cost_of(costs, pair) else 0)
+}
+
+pub proof fn earnings_follow_the_score(costs: Costs, reward: Int, plan: [Pair]) {
+  claim plan.sum(pair => earned_by(costs, reward, pair))
+    == reward * score(costs, plan) - total_cost(costs, plan)
 }
 
 pub spec fn price_of(pair: Pair, parties: [Int], cabs: [Int]) -> Int {
@@ -191,6 +207,12 @@ proof fn earns_all_the_prices(costs: Costs, plan: [Pair], prices: Prices) {
     == prices.parties.sum() + prices.cabs.sum()
 
   no_price_is_left_over(plan, prices.parties, prices.cabs)
+  sum_same(
+    plan,
+    pair => earned_by(costs, prices.reward, pair),
+    pair => price_of(pair, prices.parties, prices.cabs),
+  )
+  earnings_follow_the_score(costs, prices.reward, plan)
 }
 
 // The induction is that of `each_price_counts_once`.
@@ -217,8 +239,15 @@ pub proof fn no_price_is_left_over(plan: [Pair], parties: [Int], cabs: [Int]) {
 }
 
 proof fn earning_more_is_better(costs: Costs, plan: [Pair], other: [Pair], reward: Int) {
-  require outweighs(reward, plan.size)
+  require is_plan(costs, other), outweighs(reward, min(costs.rows.size, costs.cab_count))
   require reward * score(costs, other) - total_cost(costs, other)
     <= reward * score(costs, plan) - total_cost(costs, plan)
   claim is_as_good(costs, plan, other)
+
+  plans.size_is_limited(costs, other)
+  prove total_cost(costs, other) <= Cost.max_value() * other.size
+  prove total_cost(costs, other) < reward
+  prove total_cost(costs, plan) >= 0 and total_cost(costs, other) >= 0
+  lead = score(costs, other) - score(costs, plan)
+  prove reward * lead <= total_cost(costs, other) - total_cost(costs, plan)
 }

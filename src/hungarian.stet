@@ -40,7 +40,8 @@ const unreached = Int.max_value()
 pub fn search(costs: Costs) -> (List<Pair>, Prices) {
   claim plans.is_in_order(result.0)
   claim plans.favors_first_parties(costs, result.0) and plans.favors_first_cabs(costs, result.0)
-  claim result.1.support(costs, result.0) and certificate.outweighs(result.1.reward, result.0.size)
+  claim result.1.support(costs, result.0)
+  claim certificate.outweighs(result.1.reward, min(costs.rows.size, costs.cab_count))
   claim terminates
   claim never panics
 
