@@ -3,19 +3,97 @@
 // Parties that can be served together can also be served by a plan that's as large as any, since a
 // chain of swaps makes room for one more without dropping anybody. So the overdue parties to serve
 // can be chosen first, with no regard to the others, and it never costs a ride to insist on them.
-import ./plans { Cost, Costs, Pair }
+part priority_proofs
 
-// `ranked` has the overdue parties, highest first.
-pub fn best_plan(take costs: Costs, ranked: [Size]) -> List<Pair> {
-  costs.urgent = chosen_parties(costs, ranked)
-  plans.best_plan(costs)
+import ./plans { Cost, Costs, Pair, is_plan, served_among, total_cost }
+
+pub spec fn serves(plan: [Pair], party: Int) -> Bool {
+  any pair in plan { pair.party == party }
 }
 
-// Takes each of the ranked parties that can be served together with those taken before it. That's
-// how the search settles a tie, and all the largest plans tie in a table where nothing has a cost.
-fn chosen_parties(costs: Costs, ranked: [Size]) -> Set<Size> {
-  if ranked.is_empty() { return Set() }
+// The list has the overdue parties, highest first, and each just once.
+pub spec fn is_ranking(costs: Costs, ranked: [Size]) -> Bool {
+  ranked.all_distinct(party => party) and every party in ranked { party < costs.rows.size }
+}
+
+// The other plan only serves an overdue party that this one doesn't by dropping a higher one.
+pub spec fn keeps_rank(ranked: [Size], plan: [Pair], other: [Pair]) -> Bool {
+  every at, party in ranked {
+    if serves(other, party) and not serves(plan, party) {
+      any higher in 0..at {
+        serves(plan, ranked[higher]) and not serves(other, ranked[higher])
+      }
+    }
+  }
+}
+
+// The plan costs less than the other, or as much with the earlier parties.
+pub spec fn is_nearer(costs: Costs, plan: [Pair], other: [Pair]) -> Bool {
+  total_cost(costs, plan) < total_cost(costs, other)
+    or (total_cost(costs, plan) == total_cost(costs, other) and every first in 0..=costs.rows.size {
+      served_among(first, other) <= served_among(first, plan)
+    })
+}
+
+pub spec fn is_no_worse(costs: Costs, ranked: [Size], plan: [Pair], other: [Pair]) -> Bool {
+  plan.size >= other.size
+    and keeps_rank(ranked, plan, other)
+    and if plan.size == other.size
+        and (every party in ranked { serves(plan, party) == serves(other, party) }) {
+          is_nearer(costs, plan, other)
+        }
+}
+
+pub fn best_plan(take costs: Costs, ranked: [Size]) -> List<Pair> {
+  proved require is_ranking(costs, ranked)
+  claim is_plan(old costs, result) and plans.is_in_order(result)
+  claim plans.favors_first_cabs(old costs, result)
+  claim every other: List<Pair> {
+    if is_plan(old costs, other) { is_no_worse(old costs, ranked, result, other) }
+  }
+
+  claim terminates
+  claim never panics
+
+  spec given = costs
+  chosen = plan_by_rank(costs, ranked)
+  costs.urgent = Set.of(chosen.map(pair => pair.party))
+  plan = plans.best_plan(costs)
+  prove every other: List<Pair> {
+    if is_plan(given, other) { is_no_worse(given, ranked, plan, other) }
+  } by {
+    urgency_settles_it(costs, ranked, chosen, plan, other)
+  }
+
+  plan
+}
+
+// Serves each of the ranked parties that can be served together with those before it. That's how
+// the search settles a tie, and all the largest plans tie in a table where nothing has a cost.
+fn plan_by_rank(costs: Costs, ranked: [Size]) -> List<Pair> {
+  proved require is_ranking(costs, ranked)
+  claim is_plan(costs, result) and every pair in result { ranked.has(pair.party) }
+  claim every other: List<Pair> {
+    if is_plan(costs, other) { keeps_rank(ranked, result, other) }
+  }
+
+  claim terminates
+  claim never panics
+
+  if ranked.is_empty() { return [] }
+  proof pigeonhole_in_range(ranked, party => party, 0, costs.rows.size)
   rows = ranked.map(party => costs.rows[party].map(cost => cost.map(_ => Cost(0))))
-  plan = plans.best_plan(Costs { cab_count: costs.cab_count, rows })
-  Set.of(plan.map(pair => ranked[pair.party]))
+  free = Costs { cab_count: costs.cab_count, rows }
+  prove is_free_copy(costs, ranked, free)
+
+  by_rank = plans.best_plan(free)
+  plan = by_rank.map(pair => Pair { party: ranked[pair.party], cab: pair.cab })
+  prove is_renumbered(ranked, by_rank, plan)
+  prove every other: List<Pair> {
+    if is_plan(costs, other) { keeps_rank(ranked, plan, other) }
+  } by {
+    first_rows_are_highest(costs, ranked, free, by_rank, plan, other)
+  }
+
+  plan
 }

@@ -1,0 +1,211 @@
+// Why choosing the overdue parties first gives the best plan.
+part of priority
+
+spec fn serves_all(plan: [Pair], other: [Pair]) -> Bool {
+  every pair in other { serves(plan, pair.party) }
+}
+
+spec fn can_grow(costs: Costs, plan: [Pair], size: Int) -> Bool {
+  any larger: List<Pair> {
+    is_plan(costs, larger) and larger.size >= size and serves_all(larger, plan)
+  }
+}
+
+// A larger plan has a cab that this one leaves idle. Send it as that plan does, which either serves
+// one more party or frees another cab. Each step takes over one more of that plan's pairs.
+proof fn grows_without_dropping_anyone(costs: Costs, plan: [Pair], other: [Pair]) {
+  require is_plan(costs, plan), is_plan(costs, other)
+  claim can_grow(costs, plan, other.size)
+  decreases other.count(pair => not plan.has(pair))
+
+  plans.size_is_limited(costs, plan)
+  if plan.size >= other.size {
+    prove serves_all(plan, plan)
+    return
+  }
+
+  cabs = plan.map(pair => pair.cab)
+  if other.first_where(pair => not cabs.has(pair.cab)) is some(idle) {
+    next = if plan.find_where(pair => pair.party == idle.party) is some(at) {
+      plan.with_item_at(at, idle)
+    } else {
+      plan + [idle]
+    }
+
+    prove is_plan(costs, next)
+    prove serves_all(next, plan)
+    prove next.has(idle) and not plan.has(idle)
+    prove every pair in other {
+      if plan.has(pair) { next.has(pair) }
+    }
+
+    fewer_pass(other, pair => not next.has(pair), pair => not plan.has(pair))
+    grows_without_dropping_anyone(costs, next, other)
+  } else {
+    pigeonhole(other, pair => pair.cab, cabs)
+  }
+}
+
+proof fn fewer_pass(plan: [Pair], strict: fn(Pair) -> Bool, loose: fn(Pair) -> Bool) {
+  require every pair in plan { loose(pair) or not strict(pair) }
+  claim plan.count(strict) <= plan.count(loose)
+  claim if any pair in plan { loose(pair) and not strict(pair) } {
+    plan.count(strict) < plan.count(loose)
+  }
+}
+
+// If the other plan serves all of a group that this one does, it serves at least as many of them,
+// and only as many if they're the same.
+proof fn covering_counts(plan: [Pair], other: [Pair], is_in_group: fn(Size) -> Bool) {
+  require plans.is_one_to_one(plan)
+  require every pair in plan {
+    if is_in_group(pair.party) { serves(other, pair.party) }
+  }
+
+  claim plan.count(pair => is_in_group(pair.party)) <= other.count(pair => is_in_group(pair.party))
+  claim if plan.count(pair => is_in_group(pair.party))
+      == other.count(pair => is_in_group(pair.party)) {
+    every pair in other {
+      if is_in_group(pair.party) { serves(plan, pair.party) }
+    }
+  }
+
+  mine = plan.filter(pair => is_in_group(pair.party))
+  theirs = other.filter(pair => is_in_group(pair.party)).map(pair => pair.party)
+  pigeonhole(mine, pair => pair.party, theirs)
+}
+
+spec fn is_best(costs: Costs, plan: [Pair]) -> Bool {
+  is_plan(costs, plan) and plans.favors_first_parties(costs, plan) and every other: List<Pair> {
+    if is_plan(costs, other) { plans.is_as_good(costs, plan, other) }
+  }
+}
+
+// The table has a row for each ranked party, which may take the same cabs for nothing.
+spec fn is_free_copy(costs: Costs, ranked: [Size], free: Costs) -> Bool {
+  free.rows.size == ranked.size
+    and free.cab_count == costs.cab_count
+    and free.urgent.is_empty()
+    and every at, party in ranked {
+      every cab in 0..costs.cab_count {
+        plans.is_allowed(free, at, cab) == plans.is_allowed(costs, party, cab)
+          and plans.cost_at(free, at, cab) == 0
+      }
+    }
+}
+
+spec fn is_renumbered(ranked: [Size], by_rank: [Pair], plan: [Pair]) -> Bool {
+  plan.size == by_rank.size and every at, pair in plan {
+    ranked.get(by_rank[at].party) == pair.party and by_rank[at].cab == pair.cab
+  }
+}
+
+// Otherwise the other plan could grow to a tie, and would serve more of the rows up to this one.
+proof fn no_row_is_skipped(free: Costs, plan: [Pair], other: [Pair], row: Size) {
+  require is_best(free, plan), is_plan(free, other), free.urgent.is_empty()
+  require every party in 0..free.rows.size {
+    every cab in 0..free.cab_count { plans.cost_at(free, party, cab) == 0 }
+  }
+
+  require serves(other, row),
+    every pair in plan {
+      if pair.party < row { serves(other, pair.party) }
+    }
+
+  claim serves(plan, row)
+
+  grows_without_dropping_anyone(free, other, plan)
+  prove every larger: List<Pair> {
+    if is_plan(free, larger) and larger.size >= plan.size and serves_all(larger, other) {
+      serves(plan, row)
+    }
+  } by {
+    prove total_cost(free, plan) == 0 and total_cost(free, larger) == 0
+    prove plans.urgent_count(free, plan) == 0 and plans.urgent_count(free, larger) == 0
+    prove plans.is_tie(free, plan, larger)
+    prove served_among(row + 1, larger) <= served_among(row + 1, plan)
+    covering_counts(plan, larger, party => party < row + 1)
+  }
+}
+
+proof fn first_rows_are_highest(
+  costs: Costs,
+  ranked: [Size],
+  free: Costs,
+  by_rank: [Pair],
+  plan: [Pair],
+  other: [Pair],
+) {
+  require is_ranking(costs, ranked), is_free_copy(costs, ranked, free), is_best(free, by_rank)
+  require is_renumbered(ranked, by_rank, plan), is_plan(costs, other)
+  claim keeps_rank(ranked, plan, other)
+
+  overdue = other.filter(pair => ranked.has(pair.party))
+  prove is_plan(costs, overdue)
+  rival = overdue.map(pair => Pair { party: ranked.find(pair.party) else 0, cab: pair.cab })
+  prove is_renumbered(ranked, rival, overdue)
+  prove is_plan(free, rival)
+  prove every at, party in ranked { serves(rival, at) == serves(overdue, party) }
+  prove every party in ranked { serves(overdue, party) == serves(other, party) }
+  prove every at, party in ranked { serves(by_rank, at) == serves(plan, party) }
+  prove every at, party in ranked {
+    if serves(other, party) and not serves(plan, party) {
+      any higher in 0..at {
+        serves(plan, ranked[higher]) and not serves(other, ranked[higher])
+      }
+    }
+  } by {
+    if by_rank.all(pair => pair.party >= at or serves(rival, pair.party)) {
+      no_row_is_skipped(free, by_rank, rival, at)
+    }
+  }
+}
+
+// The chosen plan can grow to the other's size, and the best plan scores no less than that.
+proof fn urgency_costs_no_ride(costs: Costs, chosen: [Pair], plan: [Pair], other: [Pair]) {
+  require is_plan(costs, chosen), is_best(costs, plan), is_plan(costs, other)
+  require every party: Size { costs.urgent.has(party) == serves(chosen, party) }
+  claim plan.size >= other.size
+  claim if plan.size == other.size { serves_all(plan, chosen) }
+
+  grows_without_dropping_anyone(costs, chosen, other)
+  prove every larger: List<Pair> {
+    if is_plan(costs, larger) and larger.size >= other.size and serves_all(larger, chosen) {
+      plan.size >= other.size and if plan.size == other.size { serves_all(plan, chosen) }
+    }
+  } by {
+    prove plans.score(costs, plan) >= plans.score(costs, larger)
+    covering_counts(plan, larger, party => costs.urgent.has(party))
+  }
+}
+
+proof fn urgency_settles_it(
+  costs: Costs,
+  ranked: [Size],
+  chosen: [Pair],
+  plan: [Pair],
+  other: [Pair],
+) {
+  require is_plan(costs, chosen), every pair in chosen { ranked.has(pair.party) }
+  require every rival: List<Pair> {
+    if is_plan(costs, rival) { keeps_rank(ranked, chosen, rival) }
+  }
+
+  require every party: Size { costs.urgent.has(party) == serves(chosen, party) }
+  require is_best(costs, plan), is_plan(costs, other)
+  claim is_no_worse(costs, ranked, plan, other)
+
+  plans.size_is_limited(costs, plan)
+  plans.size_is_limited(costs, other)
+  urgency_costs_no_ride(costs, chosen, plan, plan)
+  urgency_costs_no_ride(costs, chosen, plan, other)
+  prove keeps_rank(ranked, chosen, plan) and keeps_rank(ranked, chosen, other)
+  prove every party in ranked { serves(plan, party) == serves(chosen, party) }
+  prove keeps_rank(ranked, plan, other)
+  if plan.size == other.size and ranked.all(party => serves(plan, party) == serves(other, party)) {
+    covering_counts(plan, other, party => costs.urgent.has(party))
+    covering_counts(other, plan, party => costs.urgent.has(party))
+    prove plans.score(costs, plan) == plans.score(costs, other)
+    prove is_nearer(costs, plan, other)
+  }
+}
