@@ -112,10 +112,11 @@ fn Dispatcher.best_round(self, shift: Shift, now: Int) -> List<Ride> {
 
   costs = @pickup_times(shift, parties, cabs)
   spec times = costs
-  plan = priority.best_plan(costs, rank_overdue(shift, parties, now))
+  ranked = rank_overdue(shift, parties, now)
+  plan = priority.best_plan(costs, ranked)
   round = plan.map(pair => @ride_for(shift, parties[pair.party], cabs[pair.cab], now))
   proof first_columns_are_first_cabs(shift, @rides, now, parties, cabs, times, plan, round)
-  proof best_plan_is_best_round(shift, @rides, now, parties, cabs, times, plan, round)
+  proof best_plan_is_best_round(shift, @rides, now, parties, cabs, times, ranked, plan, round)
   round
 }
 
@@ -157,8 +158,22 @@ fn cabs_with_room(shift: Shift, cabs: [Size], rooms: [Room], parties: [Size]) ->
 
 // Returns where the overdue parties are in `parties`, by when they fell due and then in that order.
 fn rank_overdue(shift: Shift, parties: [Size], now: Int) -> List<Size> {
+  proved require is_rising(parties), every party in parties { party < shift.parties.size }
+  claim ranks_the_overdue(shift, now, parties, result)
+
   var keys = List<(Int, Size)>()
   for row, party in parties {
+    invariant keys.all_distinct(key => key.1)
+    invariant every key in keys {
+      key.1 < row and rules.due_at(shift, parties[key.1]) == now + key.0 and key.0 <= 0
+    }
+
+    invariant every done in 0..row {
+      if rules.is_overdue(shift, parties[done], now) {
+        any key in keys { key.1 == done }
+      }
+    }
+
     if shift.overdue_by(party, now) is some(seconds) { keys.push((-seconds, row)) }
   }
 

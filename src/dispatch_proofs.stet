@@ -74,6 +74,23 @@ spec fn has_pickup_times(
   }
 }
 
+// The list has the row of each overdue party, highest first.
+spec fn ranks_the_overdue(shift: Shift, now: Int, parties: [Size], ranked: [Size]) -> Bool {
+  (every row in ranked {
+    row < parties.size and rules.is_overdue(shift, parties[row], now)
+  })
+    and (every row, party in parties {
+      if rules.is_overdue(shift, party, now) {
+        any other in ranked { other == row }
+      }
+    })
+    and every i in 0..ranked.size {
+      every j in 0..i {
+        rules.outranks(shift, parties[ranked[j]], parties[ranked[i]])
+      }
+    }
+}
+
 // The round is the plan, renumbered by party and cab.
 spec fn carries_out(
   parties: [Size],
@@ -126,16 +143,17 @@ proof fn best_plan_is_best_round(
   parties: [Size],
   cabs: [Size],
   costs: Costs,
+  ranked: [Size],
   plan: [Pair],
   round: [Ride],
 ) {
   require has_pickup_times(shift, earlier, parties, cabs, costs)
   require has_every_match(shift, earlier, now, parties, cabs)
   require every other: List<Pair> {
-    if plans.is_plan(costs, other) { plans.is_as_good(costs, plan, other) }
+    if plans.is_plan(costs, other) { priority.is_no_worse(costs, ranked, plan, other) }
   }
 
-  require plans.favors_first_parties(costs, plan), is_rising(parties)
+  require ranks_the_overdue(shift, now, parties, ranked), is_rising(parties)
   require rules.is_round(shift, earlier, now, round)
   require rules.favors_first_cabs(shift, earlier, now, round)
   require carries_out(parties, cabs, costs, plan, round)
@@ -143,7 +161,7 @@ proof fn best_plan_is_best_round(
 
   prove every option: List<Pair> {
     if rules.is_option(shift, earlier, now, option) {
-      rules.is_no_worse(shift, earlier, round, option)
+      rules.is_no_worse(shift, earlier, now, round, option)
     }
   } by {
     other = option.map(pair => Pair {
@@ -159,12 +177,23 @@ proof fn best_plan_is_best_round(
     }
 
     prove plans.is_plan(costs, other)
+    prove every row, party in parties {
+      priority.serves(plan, row) == rules.is_served(round, party)
+    }
+
+    prove every row, party in parties {
+      priority.serves(other, row) == rules.would_serve(option, party)
+    }
+
+    prove every pair in option { parties.has(pair.party) }
+    ranks_carry_over(shift, now, parties, ranked, plan, other, round, option)
 
     prove plans.total_cost(costs, other)
       == option.sum(pair => rules.time_to_reach(shift, earlier, pair.cab, pair.party))
 
     prove plans.total_cost(costs, plan) == round.sum(ride => ride.picked_up - ride.sent)
-    if plans.is_tie(costs, plan, other) {
+    if priority.is_nearer(costs, plan, other)
+        and plans.total_cost(costs, plan) == plans.total_cost(costs, other) {
       prove every first in 0..=shift.parties.size {
         round.count(ride => ride.party < first) >= option.count(pair => pair.party < first)
       } by {
@@ -172,6 +201,33 @@ proof fn best_plan_is_best_round(
         prove round.count(ride => ride.party < first) == plans.served_among(rows, plan)
       }
     }
+  }
+}
+
+// `plan` and `other` serve the rows of the parties that `round` and `option` serve.
+proof fn ranks_carry_over(
+  shift: Shift,
+  now: Int,
+  parties: [Size],
+  ranked: [Size],
+  plan: [Pair],
+  other: [Pair],
+  round: [Ride],
+  option: [Pair],
+) {
+  require ranks_the_overdue(shift, now, parties, ranked), priority.keeps_rank(ranked, plan, other)
+  require every row, party in parties {
+    priority.serves(plan, row) == rules.is_served(round, party)
+  }
+
+  require every row, party in parties {
+    priority.serves(other, row) == rules.would_serve(option, party)
+  }
+
+  require every pair in option { parties.has(pair.party) }
+  claim rules.keeps_rank(shift, now, round, option)
+  claim if rules.has_same_overdue(shift, now, round, option) {
+    every row in ranked { priority.serves(plan, row) == priority.serves(other, row) }
   }
 }
 

@@ -1,5 +1,5 @@
-// SPEC.md's rules, stated over the shift and its rides. Only claims use these, and they share no
-// function with the code that they judge.
+// The rules of SPEC.md and NOTES.md, stated over the shift and its rides. Only claims use these,
+// and they share no function with the code that they judge.
 import ./dispatch { Ride }
 import ./plans { Pair, is_one_to_one }
 import ./shift { Party, Seconds, Shift }
@@ -39,6 +39,13 @@ pub spec fn due_at(shift: Shift, party: Int) -> Int? {
 
 pub spec fn is_overdue(shift: Shift, party: Int, now: Int) -> Bool {
   due_at(shift, party) is some(due) and due <= now
+}
+
+// The party falls due before the other, or at the same time and called first.
+pub spec fn outranks(shift: Shift, party: Int, other: Int) -> Bool {
+  due_at(shift, party) is some(due)
+    and due_at(shift, other) is some(other_due)
+    and (due < other_due or (due == other_due and called_first(shift, party, other)))
 }
 
 // The time of the cab's latest drop-off.
@@ -101,11 +108,46 @@ pub spec fn is_option(shift: Shift, earlier: [Ride], now: Int, option: [Pair]) -
     and every pair in option { may_send(shift, earlier, now, pair.cab, pair.party) }
 }
 
-// The round serves more parties than the option, or as many with less time to the pickups, or it
-// ties on both and has the earlier callers.
-pub spec fn is_no_worse(shift: Shift, earlier: [Ride], round: [Ride], option: [Pair]) -> Bool {
-  if round.size != option.size { return round.size > option.size }
+pub spec fn would_serve(option: [Pair], party: Int) -> Bool {
+  any pair in option { pair.party == party }
+}
 
+// The round serves no fewer parties than the option, and keeps to the ranks. If those two steps
+// leave both, it's the nearer.
+pub spec fn is_no_worse(
+  shift: Shift,
+  earlier: [Ride],
+  now: Int,
+  round: [Ride],
+  option: [Pair],
+) -> Bool {
+  round.size >= option.size
+    and keeps_rank(shift, now, round, option)
+    and if round.size == option.size and has_same_overdue(shift, now, round, option) {
+      is_nearer(shift, earlier, round, option)
+    }
+}
+
+// The option, whatever its size, only serves an overdue party that the round leaves waiting by
+// dropping a higher one that the round serves.
+pub spec fn keeps_rank(shift: Shift, now: Int, round: [Ride], option: [Pair]) -> Bool {
+  every pair in option {
+    if is_overdue(shift, pair.party, now) and not is_served(round, pair.party) {
+      any ride in round {
+        outranks(shift, ride.party, pair.party) and not would_serve(option, ride.party)
+      }
+    }
+  }
+}
+
+pub spec fn has_same_overdue(shift: Shift, now: Int, round: [Ride], option: [Pair]) -> Bool {
+  every party in 0..shift.parties.size {
+    if is_overdue(shift, party, now) { is_served(round, party) == would_serve(option, party) }
+  }
+}
+
+// The round has less time to the pickups than the option, or as much with the earlier callers.
+pub spec fn is_nearer(shift: Shift, earlier: [Ride], round: [Ride], option: [Pair]) -> Bool {
   round_time = round.sum(ride => ride.picked_up - ride.sent)
   option_time = option.sum(pair => time_to_reach(shift, earlier, pair.cab, pair.party))
   if round_time != option_time { return round_time < option_time }
@@ -133,12 +175,12 @@ pub spec fn favors_first_cabs(shift: Shift, earlier: [Ride], now: Int, round: [R
   }
 }
 
-// It's the best by SPEC.md, and settles ties as README.md says.
+// It's the best by those steps, and settles ties as README.md says.
 pub spec fn is_best_round(shift: Shift, earlier: [Ride], now: Int, round: [Ride]) -> Bool {
   is_round(shift, earlier, now, round)
     and favors_first_cabs(shift, earlier, now, round)
     and every option: List<Pair> {
-      if is_option(shift, earlier, now, option) { is_no_worse(shift, earlier, round, option) }
+      if is_option(shift, earlier, now, option) { is_no_worse(shift, earlier, now, round, option) }
     }
 }
 
