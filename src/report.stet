@@ -98,6 +98,10 @@ fn summary(shift: Shift, rides: [Ride]) -> Text {
 
 // Returns a header, and then a row for each group of parties.
 fn wait_rows(shift: Shift, rides: [Ride]) -> List<List<Text>> {
+  proved require rules.times_run_forward(shift, rides), rides.size <= shift.parties.size
+  claim wording.is_wait_table(shift, rides, result)
+  claim never panics
+
   [
     ["GROUP", "SERVED", "OVERDUE", "MEDIAN", "P95", "LONGEST"],
     wait_row(shift, "wheelchair", rides.filter(ride => shift.parties[ride.party].wheelchairs > 0)),
@@ -107,9 +111,13 @@ fn wait_rows(shift: Shift, rides: [Ride]) -> List<List<Text>> {
 }
 
 fn wait_row(shift: Shift, group: Str, rides: [Ride]) -> List<Text> {
+  proved require rules.times_run_forward(shift, rides), rides.size <= shift.parties.size
+  claim wording.is_wait_row(shift, group, rides, result)
+  claim never panics
+
   overdue = rides.count(ride => shift.overdue_by(ride.party, ride.sent) is not none)
   waits = rides.map(ride => wait(shift, ride)).sorted()
-  [
+  cells: List<Text> = [
     group,
     rides.size.with_commas(),
     overdue.with_commas(),
@@ -117,11 +125,28 @@ fn wait_row(shift: Shift, group: Str, rides: [Ride]) -> List<Text> {
     span_or_dash(percentile(waits, 95)),
     span_or_dash(percentile(waits, 100)),
   ]
+
+  spec unsorted = rides.map(ride => wording.waited(shift, ride))
+  proof order_is_ignored(waits, unsorted, (waits.size + 1) / 2, cells[3])
+  proof order_is_ignored(waits, unsorted, waits.size - waits.size / 20, cells[4])
+  proof order_is_ignored(waits, unsorted, waits.size, cells[5])
+  cells
 }
 
 // Returns the wait that's so far along the sorted list, rounding up, or none if it's empty.
 fn percentile(waits: [Int], percent: Int) -> Int? {
+  proved require waits.is_sorted(), 1 <= percent <= 100
+  claim (result is none) == waits.is_empty()
+  claim if result is some(wait) {
+    waits.has(wait) and wording.has_number(waits, wait, (waits.size * percent + 99) / 100)
+  }
+
   if waits.is_empty() { none } else { waits[(waits.size * percent).ceil_div(100) - 1] }
+}
+
+proof fn order_is_ignored(sorted: [Int], waits: [Int], number: Int, cell: [u8]) {
+  require is_permutation(sorted, waits), wording.shows_wait(sorted, number, cell)
+  claim wording.shows_wait(waits, number, cell)
 }
 
 // A replay only ends with a party unserved if no cab can carry it.

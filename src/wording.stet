@@ -73,6 +73,40 @@ pub spec fn is_summary(shift: Shift, rides: [Ride], text: [u8]) -> Bool {
   }
 }
 
+// The rows of the table of waits, after its header.
+pub spec fn is_wait_table(shift: Shift, rides: [Ride], rows: [List<Text>]) -> Bool {
+  rows.size == 4
+    and is_wait_row(shift, "wheelchair", rides.filter(ride => needs_space(shift, ride)), rows[1])
+    and is_wait_row(shift, "other", rides.filter(ride => not needs_space(shift, ride)), rows[2])
+    and is_wait_row(shift, "all", rides, rows[3])
+}
+
+spec fn needs_space(shift: Shift, ride: Ride) -> Bool {
+  shift.parties.get(ride.party) is some(party) and party.wheelchairs >= 1
+}
+
+pub spec fn is_wait_row(shift: Shift, group: [u8], rides: [Ride], cells: [Text]) -> Bool {
+  waits = rides.map(ride => waited(shift, ride))
+  cells.size == 6
+    and cells[0] == group
+    and cells[1] == decimal_with_commas(rides.size)
+    and cells[2]
+      == decimal_with_commas(rides.count(ride => rules.is_overdue(shift, ride.party, ride.sent)))
+    and shows_wait(waits, (waits.size + 1) / 2, cells[3])
+    and shows_wait(waits, waits.size - waits.size / 20, cells[4])
+    and shows_wait(waits, waits.size, cells[5])
+}
+
+// The cell has the wait with this number, counting the shortest as 1.
+pub spec fn shows_wait(waits: [Int], number: Int, cell: [u8]) -> Bool {
+  if waits.is_empty() { return cell == "-" }
+  any wait in waits { has_number(waits, wait, number) and cell == span(wait) }
+}
+
+pub spec fn has_number(waits: [Int], wait: Int, number: Int) -> Bool {
+  waits.count(other => other < wait) < number <= waits.count(other => other <= wait)
+}
+
 // This goes by the fleet, where the report goes by the rides, so it says that "No cab has" is true.
 pub spec fn unserved(shift: Shift) -> [u8] {
   shift.parties.flat_map(party => unserved_line(shift, party))
