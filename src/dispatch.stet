@@ -42,6 +42,7 @@ pub fn replay(shift: Shift, step: Step) -> List<Ride> {
   // None of the harms happens.
   claim rules.everyone_fits(shift, result) and rules.times_run_forward(shift, result)
   claim rules.nothing_is_double_booked(result) and rules.nobody_is_forgotten(shift, result)
+  claim rules.nobody_is_passed_over(shift, result)
 
   var dispatcher = Dispatcher {
     stands: shift.cabs.map(cab => Stand { place: cab.start, since: 0 }),
@@ -79,6 +80,7 @@ pub fn replay(shift: Shift, step: Step) -> List<Ride> {
     event = dispatcher.next_event(shift, now)
     proof quiet_ticks_are_right(shift, step, dispatcher.rides, now, event)
     proof if event is none { last_tick_leaves_nobody(shift, dispatcher.rides, now) }
+    proof best_rounds_pass_nobody_over(shift, step, dispatcher.rides, now)
     now = (event else return dispatcher.rides).round_up(step)
   }
 }

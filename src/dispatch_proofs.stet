@@ -289,6 +289,54 @@ proof fn last_tick_leaves_nobody(shift: Shift, rides: [Ride], now: Int) {
   }
 }
 
+proof fn best_rounds_pass_nobody_over(shift: Shift, step: Int, rides: [Ride], now: Int) {
+  require is_right_before(shift, step, rides, now)
+  claim rules.nobody_is_passed_over(shift, rides)
+
+  prove every ride in rides {
+    every party in 0..shift.parties.size {
+      if rules.is_overdue(shift, party, ride.sent)
+          and rules.has_room(shift, ride.cab, party)
+          and not (any own in rides { own.party == party and own.sent <= ride.sent }) {
+        rules.outranks(shift, ride.party, party)
+      }
+    }
+  } by {
+    earlier = rides.filter(other => other.sent < ride.sent)
+    round = rides.filter(other => other.sent == ride.sent)
+    prove rules.is_best_at(shift, rides, ride.sent)
+    prove round.has(ride)
+    only_a_higher_party_takes_the_cab(shift, earlier, ride.sent, round, ride, party)
+  }
+}
+
+// Giving the party that cab instead is an option, and drops nobody else.
+proof fn only_a_higher_party_takes_the_cab(
+  shift: Shift,
+  earlier: [Ride],
+  now: Int,
+  round: [Ride],
+  ride: Ride,
+  party: Size,
+) {
+  require rules.is_best_round(shift, earlier, now, round), round.has(ride)
+  require rules.is_overdue(shift, party, now), rules.has_room(shift, ride.cab, party)
+  require not rules.is_served(earlier, party), not rules.is_served(round, party)
+  claim rules.outranks(shift, ride.party, party)
+
+  option = round.map(other => Pair {
+    party: if other.cab == ride.cab { party } else { other.party },
+    cab: other.cab,
+  })
+
+  prove rules.is_option(shift, earlier, now, option)
+  prove rules.keeps_rank(shift, now, round, option)
+  prove rules.would_serve(option, party)
+  prove every other in round {
+    other.party == ride.party or rules.would_serve(option, other.party)
+  }
+}
+
 // No call or drop-off is later than this, after so many rides. Each can add a tick and two drives.
 spec fn horizon(ride_count: Int) -> Int { Seconds.max_value() * (1 + 3 * ride_count) }
 

@@ -254,3 +254,17 @@ pub spec fn nobody_is_forgotten(shift: Shift, rides: [Ride]) -> Bool {
     }
   }
 }
+
+// An overdue party never sees a cab that it fits go to somebody who falls due later, or never does.
+pub spec fn nobody_is_passed_over(shift: Shift, rides: [Ride]) -> Bool {
+  every ride in rides {
+    every party in 0..shift.parties.size {
+      if due_at(shift, party) is some(due)
+          and due <= ride.sent
+          and has_room(shift, ride.cab, party) {
+        (any own in rides { own.party == party and own.sent <= ride.sent })
+          or (due_at(shift, ride.party) is some(other_due) and other_due <= due)
+      }
+    }
+  }
+}
