@@ -14,9 +14,9 @@ pub data Prices { reward: Int, parties: List<Int>, cabs: List<Int> }
 // The reward at which one party outweighs the costs of a plan with one more pair than this.
 pub fn reward_for(pair_count: Size) -> Int { (Int(Cost.max_value()) + 1) * (pair_count + 1) }
 
-// What serving the party earns on top of the reward.
+// What serving the party earns on top of the reward. An empty set isn't worth a lookup.
 pub fn bonus(costs: Costs, reward: Int, party: Size) -> Int {
-  if costs.urgent.has(party) { reward } else { 0 }
+  if not costs.urgent.is_empty() and costs.urgent.has(party) { reward } else { 0 }
 }
 
 pub spec fn full_reward(costs: Costs, reward: Int, party: Int) -> Int {
@@ -141,10 +141,13 @@ fn covers_every_pair(costs: Costs, prices: Prices) -> Bool {
   if prices.parties.size != costs.rows.size or prices.cabs.size != costs.cab_count { return false }
   if prices.parties.any(price => price < 0) or prices.cabs.any(price => price < 0) { return false }
   for party, row in costs.rows {
-    extra = bonus(costs, prices.reward, party)
+    // Each cab's price and cost have to make up whatever the party's price leaves of its reward.
+    reward = i128(prices.reward) + bonus(costs, prices.reward, party)
+    if reward <= prices.parties[party] { continue }
+    rest = u64(reward - prices.parties[party])
     for cab, allowed in row {
       cost = allowed else continue
-      if prices.reward - cost - prices.parties[party] > prices.cabs[cab] - extra { return false }
+      if rest > u64(prices.cabs[cab]) + u64(cost) { return false }
     }
   }
 
