@@ -5,6 +5,7 @@ const example_cabs: [u8] = embed "../example/cabs.csv"
 const example_requests: [u8] = embed "../example/requests.csv"
 const example_travel: [u8] = embed "../example/travel.csv"
 const example_report: [u8] = embed "../example/report.txt"
+const overdue_report: [u8] = embed "../example/overdue-report.txt"
 
 const request_header = "party,called,pickup,destination,seats,wheelchairs\n"
 const limit_header = "party,called,pickup,destination,seats,wheelchairs,overdue_after\n"
@@ -26,6 +27,13 @@ test "the example" with scenarios {
   with_example(() => {
     expect run_command("cabs requests travel")
       == CommandResult { stdout: example_report.utf8_lossy() }
+  })
+}
+
+test "the example with a limit, as README.md shows it" with scenarios {
+  with_example(() => {
+    expect run_command("cabs requests travel --overdue 300 --waits")
+      == CommandResult { stdout: overdue_report.utf8_lossy() }
   })
 }
 
