@@ -248,9 +248,7 @@ proof fn earning_more_is_better(costs: Costs, plan: [Pair], other: [Pair], rewar
   claim is_as_good(costs, plan, other)
 
   plans.size_is_limited(costs, other)
-  prove total_cost(costs, other) <= Cost.max_value() * other.size
+
+  // No saving in cost can make up for one reward.
   prove total_cost(costs, other) < reward
-  prove total_cost(costs, plan) >= 0 and total_cost(costs, other) >= 0
-  lead = score(costs, other) - score(costs, plan)
-  prove reward * lead <= total_cost(costs, other) - total_cost(costs, plan)
 }

@@ -304,8 +304,6 @@ proof fn best_rounds_pass_nobody_over(shift: Shift, step: Int, rides: [Ride], no
   } by {
     earlier = rides.filter(other => other.sent < ride.sent)
     round = rides.filter(other => other.sent == ride.sent)
-    prove rules.is_best_at(shift, rides, ride.sent)
-    prove round.has(ride)
     only_a_higher_party_takes_the_cab(shift, earlier, ride.sent, round, ride, party)
   }
 }

@@ -84,11 +84,8 @@ fn plan_by_rank(costs: Costs, ranked: [Size]) -> List<Pair> {
   proof pigeonhole_in_range(ranked, party => party, 0, costs.rows.size)
   rows = ranked.map(party => costs.rows[party].map(cost => cost.map(_ => Cost(0))))
   free = Costs { cab_count: costs.cab_count, rows }
-  prove is_free_copy(costs, ranked, free)
-
   by_rank = plans.best_plan(free)
   plan = by_rank.map(pair => Pair { party: ranked[pair.party], cab: pair.cab })
-  prove is_renumbered(ranked, by_rank, plan)
   prove every other: List<Pair> {
     if is_plan(costs, other) { keeps_rank(ranked, plan, other) }
   } by {

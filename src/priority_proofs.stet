@@ -19,10 +19,7 @@ proof fn grows_without_dropping_anyone(costs: Costs, plan: [Pair], other: [Pair]
   decreases other.count(pair => not plan.has(pair))
 
   plans.size_is_limited(costs, plan)
-  if plan.size >= other.size {
-    prove serves_all(plan, plan)
-    return
-  }
+  if plan.size >= other.size { return }
 
   cabs = plan.map(pair => pair.cab)
   if other.first_where(pair => not cabs.has(pair.cab)) is some(idle) {
@@ -32,25 +29,9 @@ proof fn grows_without_dropping_anyone(costs: Costs, plan: [Pair], other: [Pair]
       plan + [idle]
     }
 
-    prove is_plan(costs, next)
-    prove serves_all(next, plan)
-    prove next.has(idle) and not plan.has(idle)
-    prove every pair in other {
-      if plan.has(pair) { next.has(pair) }
-    }
-
-    fewer_pass(other, pair => not next.has(pair), pair => not plan.has(pair))
     grows_without_dropping_anyone(costs, next, other)
   } else {
     pigeonhole(other, pair => pair.cab, cabs)
-  }
-}
-
-proof fn fewer_pass(plan: [Pair], strict: fn(Pair) -> Bool, loose: fn(Pair) -> Bool) {
-  require every pair in plan { loose(pair) or not strict(pair) }
-  claim plan.count(strict) <= plan.count(loose)
-  claim if any pair in plan { loose(pair) and not strict(pair) } {
-    plan.count(strict) < plan.count(loose)
   }
 }
 
@@ -122,7 +103,6 @@ proof fn no_row_is_skipped(free: Costs, plan: [Pair], other: [Pair], row: Size) 
   } by {
     prove total_cost(free, plan) == 0 and total_cost(free, larger) == 0
     prove plans.urgent_count(free, plan) == 0 and plans.urgent_count(free, larger) == 0
-    prove plans.is_tie(free, plan, larger)
     prove served_among(row + 1, larger) <= served_among(row + 1, plan)
     covering_counts(plan, larger, party => party < row + 1)
   }
@@ -144,10 +124,8 @@ proof fn first_rows_are_highest(
   prove is_plan(costs, overdue)
   rival = overdue.map(pair => Pair { party: ranked.find(pair.party) else 0, cab: pair.cab })
   prove is_renumbered(ranked, rival, overdue)
-  prove is_plan(free, rival)
   prove every at, party in ranked { serves(rival, at) == serves(overdue, party) }
   prove every party in ranked { serves(overdue, party) == serves(other, party) }
-  prove every at, party in ranked { serves(by_rank, at) == serves(plan, party) }
   prove every at, party in ranked {
     if serves(other, party) and not serves(plan, party) {
       any higher in 0..at {
@@ -174,7 +152,6 @@ proof fn urgency_costs_no_ride(costs: Costs, chosen: [Pair], plan: [Pair], other
       plan.size >= other.size and if plan.size == other.size { serves_all(plan, chosen) }
     }
   } by {
-    prove plans.score(costs, plan) >= plans.score(costs, larger)
     covering_counts(plan, larger, party => costs.urgent.has(party))
   }
 }
@@ -196,16 +173,12 @@ proof fn urgency_settles_it(
   claim is_no_worse(costs, ranked, plan, other)
 
   plans.size_is_limited(costs, plan)
-  plans.size_is_limited(costs, other)
   urgency_costs_no_ride(costs, chosen, plan, plan)
   urgency_costs_no_ride(costs, chosen, plan, other)
-  prove keeps_rank(ranked, chosen, plan) and keeps_rank(ranked, chosen, other)
+
+  // The plan serves all the chosen parties, and can't serve another overdue one as well.
   prove every party in ranked { serves(plan, party) == serves(chosen, party) }
-  prove keeps_rank(ranked, plan, other)
   if plan.size == other.size and ranked.all(party => serves(plan, party) == serves(other, party)) {
     covering_counts(plan, other, party => costs.urgent.has(party))
-    covering_counts(other, plan, party => costs.urgent.has(party))
-    prove plans.score(costs, plan) == plans.score(costs, other)
-    prove is_nearer(costs, plan, other)
   }
 }
