@@ -26,6 +26,8 @@ None.
   leaves it to the options.
 - The `overdue_after` column adds OVERDUE to the rides even if all its cells are empty. A file that has
   that column twice is refused.
+- A limit option is read as `--tick` is, so it may have a plus sign. An `overdue_after` cell is digits
+  only, like every other number in the files.
 - The replay runs until everyone whom some cab can carry has been served.
 - Every cab is free from 00:00, and stays where it dropped a party off until it's sent again.
 - A call or a drop-off that falls exactly on a tick counts for that tick.
