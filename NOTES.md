@@ -1,7 +1,10 @@
 # Notes
 
 ## Open questions about the spec
-None.
+- What should happen to a party that asks for a cab without the seats or wheelchair spaces it needs?
+  The ticket has it ride in that cab and no other, but rule 1 forbids that cab, and rule 6 forbids
+  leaving the party behind if another can carry it. So it's treated as if it hadn't asked, with no
+  warning. The owner may prefer to have the file refused, or the party listed as not served.
 
 ## Rules that must always hold
 1. Nobody is sent a cab that lacks the seats or wheelchair spaces they need.
@@ -18,6 +21,10 @@ None.
     higher-ranked overdue parties that the tick serves.
 11. Without a limit option, `--waits` or the `overdue_after` column, nobody is overdue, and the report
     has no OVERDUE column and no table of waits.
+12. A party that asks for a cab with room for it rides in that cab, however long it has to wait, and
+    even if it's overdue. A "plan" in these rules is one that gives no such party another cab.
+13. Asking reserves nothing and earns no priority.
+14. An `asks_for` column whose cells are all empty gives the same report as no column.
 
 ## Other rules that a user would notice
 - Without a limit, a long wait only breaks ties, so a far-off party can be passed over for as long as
@@ -26,6 +33,7 @@ None.
   leaves it to the options.
 - The `overdue_after` column adds OVERDUE to the rides even if all its cells are empty. A file that has
   that column twice is refused.
+- A party that asks for a cab and fits none is listed as not served in the same words as any other.
 - A limit option is read as `--tick` is, so it may have a plus sign. An `overdue_after` cell is digits
   only, like every other number in the files.
 - The replay runs until everyone whom some cab can carry has been served.
