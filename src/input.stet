@@ -71,7 +71,12 @@ pub fn TravelTable.read_cabs(self, text: Str) -> List<Cab> {
 
 pub data Requests { parties: List<Party>, has_limit_column: Bool }
 
-pub fn TravelTable.read_requests(self, text: Str, limit: Size = max_parties) -> Requests {
+pub fn TravelTable.read_requests(
+  self,
+  text: Str,
+  cabs: [Cab],
+  limit: Size = max_parties,
+) -> Requests {
   table = Sheet.read(text)
   name = table.column("party")
   called = table.column("called")
@@ -80,10 +85,14 @@ pub fn TravelTable.read_requests(self, text: Str, limit: Size = max_parties) -> 
   seats = table.column("seats")
   wheelchairs = table.column("wheelchairs")
   overdue_after = table.optional_column("overdue_after")
+  asks_for = table.optional_column("asks_for")
 
   if table.rows.get(limit) is some(row) {
     fail row.mistake("a shift can have at most {limit.with_noun("request")}")
   }
+
+  var cab_numbers = Map<Text, Size>()
+  for at, cab in cabs { cab_numbers[cab.name] = at }
 
   var names = Names {}
   parties = table.rows.map(row => {
@@ -96,6 +105,7 @@ pub fn TravelTable.read_requests(self, text: Str, limit: Size = max_parties) -> 
       seats: count_in(row, seats),
       wheelchairs: count_in(row, wheelchairs),
       overdue_after: if overdue_after is some(column) { limit_in(row, column) } else { none },
+      asks_for: if asks_for is some(column) { cab_in(row, column, cab_numbers) } else { none },
     }
 
     if party.seats == 0 and party.wheelchairs == 0 {
@@ -108,8 +118,8 @@ pub fn TravelTable.read_requests(self, text: Str, limit: Size = max_parties) -> 
   Requests { parties, has_limit_column: overdue_after is not none }
 }
 
-// The cabs and parties have to have been read by this table. Parties that called at the same time
-// stay in the order of their file.
+// The cabs have to have been read by this table, and the parties by this table with those cabs.
+// Parties that called at the same time stay in the order of their file.
 pub fn TravelTable.into_shift(
   take self,
   take cabs: List<Cab>,
@@ -146,4 +156,9 @@ fn count_in(row: Row, column: Column) -> Size {
 fn limit_in(row: Row, column: Column) -> Seconds? {
   if row.cell(column).is_empty() { return none }
   some(read_seconds(row.cell(column)) else fail row.misfit(column, whole_seconds))
+}
+
+fn cab_in(row: Row, column: Column, numbers: Map<Text, Size>) -> Size? {
+  if row.cell(column).is_empty() { return none }
+  some(numbers.get(row.cell(column)) else fail row.misfit(column, "a cab in the cabs file"))
 }

@@ -8,7 +8,8 @@ const request_header = "party,called,pickup,destination,seats,wheelchairs\n"
 
 fn read_shift(times: Str, cabs: Str, requests: Str) -> Shift {
   table = read_travel(times)
-  table.into_shift(table.read_cabs(cabs), table.read_requests(requests), Limits {})
+  fleet = table.read_cabs(cabs)
+  table.into_shift(fleet, table.read_requests(requests, fleet), Limits {})
 }
 
 fn mistake_in(times: Str = travel, cabs: Str = "", requests: Str = "") -> Text {
@@ -152,11 +153,40 @@ test "mistakes in the limits" {
   panic("the limit was accepted")
 }
 
+const asking_header = "party,called,pickup,destination,seats,wheelchairs,asks_for\n"
+const two_cabs: Text = cab_header + "van,A,4,1\nZoë's car,B,4,0\n"
+
+test "a party asks for a cab by its name, and an empty cell asks for none" {
+  rows =
+    "p,8:02,A,B,1,0,van\nq,8:01,A,B,1,0, \nr,8:00,A,B,1,0, Zoë's car\u{a0}\ns,8:03,A,B,1,0,van\n"
+  shift = read_shift(travel, two_cabs, asking_header + rows)
+  expect shift.parties.map(party => party.asks_for) == [1, none, 0, 0]
+}
+
+test "mistakes in the cabs that are asked for" {
+  expect read_shift(travel, two_cabs, "asks_for," + asking_header) fails Mistake {
+    line: 1,
+    message: `there's more than one column "asks_for"`,
+  }
+
+  cell = each("Van", "va", "0", "A", "Zoë's  car", "Zoe\u{308}'s car")
+  _ = read_shift(
+    travel,
+    two_cabs,
+    asking_header + "p,9:00,A,B,1,0,\nq,8:00,A,B,1,0,{cell}\n",
+  ) catch e {
+    expect e.line == 3 and e.message == "asks_for must be a cab in the cabs file, but is \"{cell}\""
+    return
+  }
+
+  panic("the name was accepted")
+}
+
 test "a request past the limit is refused" {
   table = read_travel(travel)
   two = request_header + "p,8:00,A,B,1,0\nq,8:00,A,B,1,0\n"
-  expect table.read_requests(two, limit: 2).parties.size == 2
-  expect table.read_requests(two + "r,8:00,A,B,1,0\n", limit: 2) fails Mistake {
+  expect table.read_requests(two, [], limit: 2).parties.size == 2
+  expect table.read_requests(two + "r,8:00,A,B,1,0\n", [], limit: 2) fails Mistake {
     line: 4,
     message: "a shift can have at most 2 requests",
   }

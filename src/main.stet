@@ -13,7 +13,7 @@ import ./shift { Limits, Seconds, Shift }
 data Options {
   cabs: cli.File,  // has the columns cab, start, seats and wheelchairs
   // has party, called (HH:MM or HH:MM:SS), pickup, destination, seats and wheelchairs,
-  // and may have overdue_after, a party's own limit in seconds
+  // and may have overdue_after, a party's own limit in seconds, and asks_for, a cab's name
   requests: cli.File,
   travel: cli.File,  // has the seconds from each row's place to each column's
   tick: dispatch.Step = 60,  // seconds from one tick to the next
@@ -49,7 +49,7 @@ fn load_shift(options: Options) -> Shift {
 
   table = load(options.travel, input.read_travel)
   cabs = load(options.cabs, text => table.read_cabs(text))
-  requests = load(options.requests, text => table.read_requests(text))
+  requests = load(options.requests, text => table.read_requests(text, cabs))
   limits = Limits { wheelchair: options.wheelchair_overdue, general: options.overdue }
   table.into_shift(cabs, requests, limits)
 }

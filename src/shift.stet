@@ -19,6 +19,7 @@ pub data Party {
   seats: Size,
   wheelchairs: Size,
   overdue_after: Seconds? = none,
+  asks_for: Size? = none,  // a position in `Shift.cabs`
 }
 
 // How long after its call a party falls due, if it has no `overdue_after` of its own.
@@ -38,6 +39,9 @@ pub data Shift {
     every cab in cabs { cab.start < places.size },
     every party in parties {
       party.pickup < places.size and party.destination < places.size
+    },
+    every party in parties {
+      if party.asks_for is some(cab) { cab < cabs.size }
     },
     every i in 1..parties.size { parties[i - 1].called <= parties[i].called }
 
