@@ -234,6 +234,7 @@ fn Dispatcher.pickup_times(self, shift: Shift, parties: [Size], cabs: [Size]) ->
 }
 
 fn Dispatcher.pickup_time(self, shift: Shift, party: Size, cab: Size) -> Cost? {
+  if shift.promised_cab(party) is some(promised) and promised != cab { return none }
   if not shift.cabs[cab].room().holds(shift.parties[party]) { return none }
   shift.travel[@stands[cab].place][shift.parties[party].pickup]
 }

@@ -1,5 +1,7 @@
 import random
-import ./samples { cab_at, call, crowded_shift, due_time, random_shift, street, with_random_limits }
+import ./samples {
+  cab_at, call, crowded_shift, due_time, random_shift, street, with_random_asks, with_random_limits,
+}
 import ./shift { Cab, Party }
 
 // Returns each ride's tick, party and cab.
@@ -76,11 +78,39 @@ test "an overdue party that no cab can carry holds nobody up" {
   expect on_street([cab_at(0)], parties) == [(0, 1, 0)]
 }
 
+fn asking(cab: Size, party: Party) -> Party { Party { ..party, asks_for: cab } }
+
+test "a party waits for its cab while another stands idle, even if it's overdue" {
+  regular = Party { ..asking(0, call(1, 2, 0)), overdue_after: each(none, some(Seconds(0))) }
+  expect on_street([cab_at(0), cab_at(2)], [call(0, 0, 4), regular, call(2, 2, 1)])
+    == [(0, 0, 0), (60, 2, 1), (420, 1, 0)]
+}
+
+test "asking doesn't even win a tie" {
+  expect on_street([cab_at(0)], [call(0, 0, 0), asking(0, call(0, 0, 0))])
+    == [(0, 0, 0), (60, 1, 0)]
+}
+
+test "a party that asks for a cab without room is treated as if it hadn't asked" {
+  party = asking(0, each(call(0, 0, 1, seats: 5), call(0, 0, 1, wheelchairs: 1)))
+  expect on_street([cab_at(0), cab_at(4, seats: 5, wheelchairs: 1)], [party]) == [(0, 0, 1)]
+  expect on_street([cab_at(0), cab_at(4)], [party]) == []
+}
+
 // The model's cab, which it moves as the rides say.
 type Taxi { cab: Cab, place: Place, busy_until: Int = 0 }
 
 fn has_room(cab: Cab, party: Party) -> Bool {
   party.seats <= cab.seats and party.wheelchairs <= cab.wheelchairs
+}
+
+// The samples give every cab a name of its own.
+fn may_take(shift: Shift, cab: Cab, party: Party) -> Bool {
+  if party.asks_for is some(asked) and has_room(shift.cabs[asked], party) {
+    return cab.name == shift.cabs[asked].name
+  }
+
+  has_room(cab, party)
 }
 
 // What leaving each party waiting counts against a plan. An overdue party outweighs all the lower
@@ -107,7 +137,7 @@ fn best_possible(
   (left, weight, time, is_left) = best_possible(shift, waiting[1..], weights[1..], free)
   var best = (left + 1, weight + weights[0], time, [true] + is_left)
   for at, taxi in free {
-    if not has_room(taxi.cab, party) { continue }
+    if not may_take(shift, taxi.cab, party) { continue }
     (others_left, others_weight, others_time, is_other_left) =
       best_possible(shift, waiting[1..], weights[1..], free[..at] + free[at + 1..])
     drive = shift.travel[taxi.place][party.pickup]
@@ -136,12 +166,12 @@ fn expect_right_replay(shift: Shift, step: Int) {
     expect Set.of(sent.map(ride => ride.cab)).size == sent.size
     expect sent.map(ride => ride.party).is_sorted()
 
-    // Any earlier cab that stays idle is farther off, or too small.
+    // Any earlier cab that stays idle is farther off, too small or not the one that was asked for.
     for ride in sent {
       party = shift.parties[ride.party]
       for cab, taxi in taxis[..ride.cab] {
         if taxi.busy_until > now or sent.any(other => other.cab == cab) { continue }
-        expect not has_room(taxi.cab, party)
+        expect not may_take(shift, taxi.cab, party)
           or now + shift.travel[taxi.place][party.pickup] > ride.picked_up
       }
     }
@@ -150,7 +180,8 @@ fn expect_right_replay(shift: Shift, step: Int) {
       party = shift.parties[ride.party]
       edit taxi = taxis[ride.cab]
       expect unserved.has(ride.party) and party.called <= now
-      expect has_room(taxi.cab, party) and taxi.busy_until <= now and ride.origin == taxi.place
+      expect has_room(taxi.cab, party) and may_take(shift, taxi.cab, party)
+      expect taxi.busy_until <= now and ride.origin == taxi.place
       expect ride.picked_up == now + shift.travel[taxi.place][party.pickup]
       expect ride.dropped_off == ride.picked_up + shift.travel[party.pickup][party.destination]
       taxi.place = party.destination
@@ -181,4 +212,12 @@ test "so does every tick of either kind of shift, whatever the limits" (seed: u6
   shift = if each(false, true) { crowded_shift(edit rng) } else { random_shift(edit rng) }
   limited = with_random_limits(shift, edit rng)
   expect_right_replay(limited, 1 + rng.below(7))
+}
+
+test "so does every tick when parties ask for cabs, with or without limits" (seed: u64) {
+  var rng = random.new(seed)
+  var shift = if each(false, true) { crowded_shift(edit rng) } else { random_shift(edit rng) }
+  if each(false, true) { shift = with_random_limits(shift, edit rng) }
+  shift = with_random_asks(shift, edit rng)
+  expect_right_replay(shift, 1 + rng.below(7))
 }

@@ -9,6 +9,7 @@ const overdue_report: [u8] = embed "../example/overdue-report.txt"
 
 const request_header = "party,called,pickup,destination,seats,wheelchairs\n"
 const limit_header = "party,called,pickup,destination,seats,wheelchairs,overdue_after\n"
+const asking_header = "party,called,pickup,destination,seats,wheelchairs,asks_for\n"
 
 fn with_example(scene: fn()) {
   scenarios.run(main, autostart: false, () => {
@@ -308,4 +309,132 @@ test "one party's own limit takes it past eleven earlier ones" with scenarios {
     all         22      1        0:10:00  0:20:00  0:21:00
     """
   expect_in_town("saloon,Centre,4,0\n", requests, "--waits", "{report}\n{below}")
+}
+
+fn expect_with_asks(cabs: Str, requests: Str, report: Str, options: Str = "") {
+  with_example(() => {
+    write_file("cabs", "cab,start,seats,wheelchairs\n" + cabs)
+    write_file("requests", asking_header + requests)
+    expect run_command("cabs requests travel {options}") == CommandResult { stdout: "{report}\n" }
+  })
+}
+
+const saloon_and_van = "saloon,Depot,4,0\nvan,Station,3,1\n"
+
+test "a party gets the cab that it asks for, though another is nearer" with scenarios {
+  requests = "Adams,08:00,Station,Market,2,0, saloon \n"
+  report = """
+    TICK      PARTY  CAB     FROM   PICKUP   AT        DROP-OFF  AT        TO PICKUP  WAITED
+    08:00:00  Adams  saloon  Depot  Station  08:04:00  Market    08:07:00  0:04:00    0:04:00
+
+    Served 1 of 1 party.
+    Total time to pickups: 0:04:00
+    Longest wait: 0:04:00 (Adams)
+    """
+  expect_with_asks(saloon_and_van, requests, report)
+}
+
+test "several parties may wait for the same cab" with scenarios {
+  requests = """
+    Adams,08:00,Station,Hospital,1,0,
+    Baker,08:01,Depot,Market,1,0,van
+    Chen,08:02,Hospital,Station,1,1,van
+    """
+  report = """
+    TICK      PARTY  CAB  FROM      PICKUP    AT        DROP-OFF  AT        TO PICKUP  WAITED
+    08:00:00  Adams  van  Station   Station   08:00:00  Hospital  08:06:00  0:00:00    0:00:00
+    08:06:00  Chen   van  Hospital  Hospital  08:06:00  Station   08:12:30  0:00:00    0:04:00
+    08:13:00  Baker  van  Station   Depot     08:17:00  Market    08:22:00  0:04:00    0:16:00
+
+    Served 3 of 3 parties.
+    Total time to pickups: 0:04:00
+    Longest wait: 0:16:00 (Baker)
+    """
+  expect_with_asks(saloon_and_van, requests, report)
+}
+
+test "a party gives up the nearer cab so that one who asked for it is served too" with scenarios {
+  requests = """
+    Adams,08:00,Station,Market,1,0,
+    Baker,08:00,Depot,Hospital,2,0,van
+    """
+  report = """
+    TICK      PARTY  CAB     FROM     PICKUP   AT        DROP-OFF  AT        TO PICKUP  WAITED
+    08:00:00  Adams  saloon  Depot    Station  08:04:00  Market    08:07:00  0:04:00    0:04:00
+    08:00:00  Baker  van     Station  Depot    08:04:00  Hospital  08:11:00  0:04:00    0:04:00
+
+    Served 2 of 2 parties.
+    Total time to pickups: 0:08:00
+    Longest wait: 0:04:00 (Adams)
+    """
+  expect_with_asks(saloon_and_van, requests, report)
+}
+
+test "the cab that was asked for may go to somebody else first" with scenarios {
+  requests = """
+    Adams,07:59:30,Market,Station,1,0,saloon
+    Baker,08:00,Depot,Station,1,0,
+    """
+  report = """
+    TICK      PARTY  CAB     FROM     PICKUP  AT        DROP-OFF  AT        TO PICKUP  WAITED
+    08:00:00  Baker  saloon  Depot    Depot   08:00:00  Station   08:04:00  0:00:00    0:00:00
+    08:04:00  Adams  saloon  Station  Market  08:07:00  Station   08:10:20  0:03:00    0:07:30
+
+    Served 2 of 2 parties.
+    Total time to pickups: 0:03:00
+    Longest wait: 0:07:30 (Adams)
+    """
+  expect_with_asks("saloon,Depot,4,0\n", requests, report)
+}
+
+test "an overdue party still waits for the cab that it asked for" with scenarios {
+  requests = """
+    Adams,08:00,Station,Airport,1,0,
+    Baker,08:01,Depot,Market,1,0,van
+    Chen,08:15,Depot,Airport,1,0,
+    Diaz,08:21,Airport,Station,1,0,
+    """
+  report = """
+    TICK      PARTY  CAB     FROM     PICKUP   AT        DROP-OFF  AT        TO PICKUP  WAITED   OVERDUE
+    08:00:00  Adams  van     Station  Station  08:00:00  Airport   08:22:00  0:00:00    0:00:00  -
+    08:15:00  Chen   saloon  Depot    Depot    08:15:00  Airport   08:40:00  0:00:00    0:00:00  -
+    08:22:00  Baker  van     Airport  Depot    08:48:00  Market    08:53:00  0:26:00    0:47:00  0:19:00
+    08:40:00  Diaz   saloon  Airport  Airport  08:40:00  Station   09:03:00  0:00:00    0:19:00  0:17:00
+
+    Served 4 of 4 parties.
+    Total time to pickups: 0:26:00
+    Longest wait: 0:47:00 (Baker)
+
+    GROUP       SERVED  OVERDUE  MEDIAN   P95      LONGEST
+    wheelchair  0       0        -        -        -
+    other       4       2        0:00:00  0:47:00  0:47:00
+    all         4       2        0:00:00  0:47:00  0:47:00
+    """
+  expect_with_asks(saloon_and_van, requests, report, "--overdue 120 --waits")
+}
+
+test "empty cells ask for no cab" with scenarios {
+  requests = """
+    Adams,08:00,Station,Market,1,0,
+    Baker,08:00,Depot,Hospital,2,0,
+    """
+  report = """
+    TICK      PARTY  CAB     FROM     PICKUP   AT        DROP-OFF  AT        TO PICKUP  WAITED
+    08:00:00  Adams  van     Station  Station  08:00:00  Market    08:03:00  0:00:00    0:00:00
+    08:00:00  Baker  saloon  Depot    Depot    08:00:00  Hospital  08:07:00  0:00:00    0:00:00
+
+    Served 2 of 2 parties.
+    Total time to pickups: 0:00:00
+    Longest wait: 0:00:00 (Adams)
+    """
+  expect_with_asks(saloon_and_van, requests, report)
+}
+
+test "asking for a cab that isn't in the fleet is refused" with scenarios {
+  with_example(() => {
+    rows = "Adams,08:00,Station,Market,1,0,van\nBaker,08:00,Depot,Hospital,2,0,Saloon\n"
+    write_file("requests", asking_header + rows)
+    expect run_command("cabs requests travel")
+      == refusal(`requests:3: asks_for must be a cab in the cabs file, but is "Saloon"`)
+  })
 }

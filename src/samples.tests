@@ -69,6 +69,17 @@ fn random_limit(spread: Int, edit rng: random.Rng) -> Seconds? {
   if rng.chance(0.5) { Seconds(rng.below(spread)) } else { none }
 }
 
+// Has any share of the parties ask for a cab, whether or not it has room for them.
+pub fn with_random_asks(take shift: Shift, edit rng: random.Rng) -> Shift {
+  if shift.cabs.is_empty() { return shift }
+  share = rng.float()
+  parties = shift.parties.map(party => {
+    Party { ..party, asks_for: if rng.chance(share) { rng.below(shift.cabs.size) } else { none } }
+  })
+
+  Shift { ..shift, parties }
+}
+
 // When the party falls due, in the tests' models.
 pub fn due_time(shift: Shift, party: Party) -> Int? {
   var limits = [party.overdue_after, shift.limits.wheelchair, shift.limits.general]

@@ -59,6 +59,14 @@ pub fn Shift.has_limits(self) -> Bool {
   @has_limit_column or @limits.wheelchair is not none or @limits.general is not none
 }
 
+// Returns the only cab that the party may be sent, or none if any with room will do. A cab that's
+// too small isn't promised, since the party could then never be served.
+pub fn Shift.promised_cab(self, party: Size) -> Size? {
+  request = @parties[party]
+  cab = try request.asks_for
+  if @cabs[cab].room().holds(request) { cab } else { none }
+}
+
 // What a cab can hold.
 pub data Room { seats: Size, wheelchairs: Size }
 
