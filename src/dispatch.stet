@@ -21,7 +21,8 @@ type Dispatcher {
   stands: List<Stand>,  // by cab
   calls_taken: Size = 0,
   is_served: List<Bool>,     // by party
-  waiting: List<Size> = [],  // in order of call
+  waiting: List<Size> = [],  // those who'll take any cab, in order of call
+  queues: List<List<Size>>,  // by cab: those who are waiting for just that one
 }
 
 // Returns the shift's rides, in order of tick and then of call.
@@ -47,6 +48,7 @@ pub fn replay(shift: Shift, step: Step) -> List<Ride> {
   var dispatcher = Dispatcher {
     stands: shift.cabs.map(cab => Stand { place: cab.start, since: 0 }),
     is_served: List.filled(shift.parties.size, false),
+    queues: List.filled(shift.cabs.size, List<Size>()),
   }
 
   var now = 0
@@ -90,7 +92,11 @@ fn Dispatcher.take_calls(edit self, shift: Shift, now: Int) {
   claim @knows_parties(shift) and @has_no_call_after(shift, now) and @has_every_call(shift, now)
 
   while @calls_taken < shift.parties.size and shift.parties[@calls_taken].called <= now {
-    @waiting.push(@calls_taken)
+    match shift.promised_cab(@calls_taken) {
+      some(cab) => @queues[cab].push(@calls_taken)
+      none => @waiting.push(@calls_taken)
+    }
+
     @calls_taken += 1
   }
 }
@@ -103,13 +109,15 @@ fn Dispatcher.best_round(self, shift: Shift, now: Int) -> List<Ride> {
   claim rules.is_best_round(shift, @rides, now, result) and rules.is_in_order(shift, result)
   claim never panics
 
-  // Thousands may be waiting for one kind of cab while hundreds of others stand idle, so the table
-  // leaves out whoever has no possible match.
+  // Thousands may be waiting for one cab, or one kind, while hundreds of others stand idle. So the
+  // table leaves out whoever has no possible match, and has just one party from each cab's queue.
   free = @free_cabs(now)
   if free.is_empty() { return [] }
   rooms = rooms_of(shift, free)
-  parties = parties_that_fit(shift, @waiting, rooms)
-  cabs = cabs_with_room(shift, free, rooms, parties)
+  flexible = parties_that_fit(shift, @waiting, rooms)
+  parties = @with_queued_parties(shift, flexible, free, now)
+  if parties.is_empty() { return [] }
+  cabs = @wanted_cabs(shift, free, rooms, flexible)
   prove has_every_match(shift, @rides, now, parties, cabs)
 
   costs = @pickup_times(shift, parties, cabs)
@@ -143,8 +151,40 @@ fn parties_that_fit(shift: Shift, parties: [Size], rooms: [Room]) -> List<Size> 
   parties.filter(party => rooms.any(room => room.holds(shift.parties[party])))
 }
 
-// Returns the cabs that can carry one of the parties. `rooms` has each cab's room.
-fn cabs_with_room(shift: Shift, cabs: [Size], rooms: [Room], parties: [Size]) -> List<Size> {
+// Adds the best of each cab's queue to the parties, in order of call.
+fn Dispatcher.with_queued_parties(
+  self,
+  shift: Shift,
+  flexible: [Size],
+  cabs: [Size],
+  now: Int,
+) -> List<Size> {
+  var parties = copy flexible
+  for cab in cabs {
+    best = @best_in_queue(shift, cab, now) else continue
+    parties.insert(parties.partition_point(party => party < best), best)
+  }
+
+  parties
+}
+
+// A plan serves at most one of a cab's queue, and which one makes no difference to the rest of the
+// plan. So a tick's steps come down to rank, then time to the pickup, and then order of call.
+fn Dispatcher.best_in_queue(self, shift: Shift, cab: Size, now: Int) -> Size? {
+  @queues[cab].min_by(party => match shift.overdue_by(party, now) {
+    some(seconds) => (0, -seconds, party)
+    none => (1, Int(shift.travel[@stands[cab].place][shift.parties[party].pickup]), party)
+  })
+}
+
+// Returns the cabs that have a queue, or can carry one of the parties. `rooms` has each cab's room.
+fn Dispatcher.wanted_cabs(
+  self,
+  shift: Shift,
+  cabs: [Size],
+  rooms: [Room],
+  parties: [Size],
+) -> List<Size> {
   proved require every party in parties { party < shift.parties.size }
   proved require is_rising(cabs)
   proved require every cab in cabs { cab < shift.cabs.size and rooms.has(shift.cabs[cab].room()) }
@@ -155,7 +195,7 @@ fn cabs_with_room(shift: Shift, cabs: [Size], rooms: [Room], parties: [Size]) ->
   }
 
   wanted = rooms.filter(room => parties.any(party => room.holds(shift.parties[party])))
-  cabs.filter(cab => wanted.has(shift.cabs[cab].room()))
+  cabs.filter(cab => wanted.has(shift.cabs[cab].room()) or not @queues[cab].is_empty())
 }
 
 // Returns where the overdue parties are in `parties`, by when they fell due and then in that order.
@@ -200,6 +240,7 @@ fn Dispatcher.send(edit self, shift: Shift, now: Int, round: [Ride]) {
     }
 
     @is_served[ride.party] = true
+    @queues[ride.cab].retain(party => party != ride.party)
     @rides.push(ride)
   }
 
@@ -229,12 +270,16 @@ fn Dispatcher.pickup_times(self, shift: Shift, parties: [Size], cabs: [Size]) ->
   claim never panics
 
   proof pigeonhole_in_range(parties, party => party, 0, shift.parties.size)
-  rows = parties.map(party => cabs.map(cab => @pickup_time(shift, party, cab)))
+  rows = parties.map(party => match shift.promised_cab(party) {
+    some(promised) =>
+      cabs.map(cab => if cab == promised { @pickup_time(shift, party, cab) } else { none })
+    none => cabs.map(cab => @pickup_time(shift, party, cab))
+  })
+
   Costs { cab_count: cabs.size, rows }
 }
 
 fn Dispatcher.pickup_time(self, shift: Shift, party: Size, cab: Size) -> Cost? {
-  if shift.promised_cab(party) is some(promised) and promised != cab { return none }
   if not shift.cabs[cab].room().holds(shift.parties[party]) { return none }
   shift.travel[@stands[cab].place][shift.parties[party].pickup]
 }

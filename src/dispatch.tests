@@ -91,6 +91,20 @@ test "asking doesn't even win a tie" {
     == [(0, 0, 0), (60, 1, 0)]
 }
 
+test "those who ask for one cab go by rank, then by how near they are, and then by call" {
+  parties = [
+    call(1, 3, 0),
+    call(2, 1, 0),
+    call(3, 1, 0),
+    Party { ..call(4, 2, 0), overdue_after: 20 },
+    Party { ..call(5, 4, 0), overdue_after: 10 },
+    Party { ..call(6, 0, 0), overdue_after: 18 },
+  ]
+
+  rides = on_street([cab_at(0), cab_at(0)], parties.map(party => asking(1, party)))
+  expect rides.map(ride => ride.1) == [4, 3, 5, 1, 2, 0] and rides.all(ride => ride.2 == 1)
+}
+
 test "a party that asks for a cab without room is treated as if it hadn't asked" {
   party = asking(0, each(call(0, 0, 1, seats: 5), call(0, 0, 1, wheelchairs: 1)))
   expect on_street([cab_at(0), cab_at(4, seats: 5, wheelchairs: 1)], [party]) == [(0, 0, 1)]
