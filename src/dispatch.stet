@@ -1,5 +1,5 @@
 // Replays a shift, one tick at a time.
-part dispatch_proofs
+part dispatch_proofs, queue_proofs
 
 import ./plans { Cost, Costs, Pair }
 import ./priority
@@ -43,7 +43,7 @@ pub fn replay(shift: Shift, step: Step) -> List<Ride> {
   // None of the harms happens.
   claim rules.everyone_fits(shift, result) and rules.times_run_forward(shift, result)
   claim rules.nothing_is_double_booked(result) and rules.nobody_is_forgotten(shift, result)
-  claim rules.nobody_is_passed_over(shift, result)
+  claim rules.nobody_is_passed_over(shift, result) and rules.nobody_is_handed_over(shift, result)
 
   var dispatcher = Dispatcher {
     stands: shift.cabs.map(cab => Stand { place: cab.start, since: 0 }),
@@ -73,6 +73,7 @@ pub fn replay(shift: Shift, step: Step) -> List<Ride> {
     if not round.is_empty() {
       proof round_extends_replay(shift, step, dispatcher.rides, now, round)
       proof round_does_no_harm(shift, dispatcher.rides, now, round)
+      proof round_follows_the_table(shift, dispatcher.rides, now, round)
       dispatcher.send(shift, now, round)
       now += step
       continue
@@ -116,6 +117,7 @@ fn Dispatcher.best_round(self, shift: Shift, now: Int) -> List<Ride> {
   rooms = rooms_of(shift, free)
   flexible = parties_that_fit(shift, @waiting, rooms)
   parties = @with_queued_parties(shift, flexible, free, now)
+  prove has_every_contender(shift, @rides, now, parties)
   if parties.is_empty() { return [] }
   cabs = @wanted_cabs(shift, free, rooms, flexible)
   prove has_every_match(shift, @rides, now, parties, cabs)
@@ -126,7 +128,10 @@ fn Dispatcher.best_round(self, shift: Shift, now: Int) -> List<Ride> {
   plan = priority.best_plan(costs, ranked)
   round = plan.map(pair => @ride_for(shift, parties[pair.party], cabs[pair.cab], now))
   proof first_columns_are_first_cabs(shift, @rides, now, parties, cabs, times, plan, round)
-  proof best_plan_is_best_round(shift, @rides, now, parties, cabs, times, ranked, plan, round)
+  proof best_plan_beats_listed_options(
+    shift, @rides, now, parties, cabs, times, ranked, plan, round,
+  )
+  proof contenders_are_enough(shift, @rides, now, parties, round)
   round
 }
 
@@ -159,8 +164,15 @@ fn Dispatcher.with_queued_parties(
   cabs: [Size],
   now: Int,
 ) -> List<Size> {
+  proved require @knows_cabs(shift), @knows_parties(shift), is_rising(flexible), is_rising(cabs)
+  proved require every party in flexible { rules.is_flexible(shift, party) }
+  proved require every cab in cabs { cab < shift.cabs.size }
+  claim is_rising(result) and @adds_best_of_queues(shift, now, flexible, cabs, result)
+
   var parties = copy flexible
-  for cab in cabs {
+  for at, cab in cabs {
+    invariant is_rising(parties) and @adds_best_of_queues(shift, now, flexible, cabs[..at], parties)
+
     best = @best_in_queue(shift, cab, now) else continue
     parties.insert(parties.partition_point(party => party < best), best)
   }
@@ -171,6 +183,10 @@ fn Dispatcher.with_queued_parties(
 // A plan serves at most one of a cab's queue, and which one makes no difference to the rest of the
 // plan. So a tick's steps come down to rank, then time to the pickup, and then order of call.
 fn Dispatcher.best_in_queue(self, shift: Shift, cab: Size, now: Int) -> Size? {
+  proved require @knows_cabs(shift), @knows_parties(shift), cab < shift.cabs.size
+  claim (result is none) == @queues[cab].is_empty()
+  claim if result is some(best) { @is_best_in_queue(shift, now, cab, best) }
+
   @queues[cab].min_by(party => match shift.overdue_by(party, now) {
     some(seconds) => (0, -seconds, party)
     none => (1, Int(shift.travel[@stands[cab].place][shift.parties[party].pickup]), party)
@@ -186,12 +202,14 @@ fn Dispatcher.wanted_cabs(
   parties: [Size],
 ) -> List<Size> {
   proved require every party in parties { party < shift.parties.size }
-  proved require is_rising(cabs)
+  proved require is_rising(cabs), @queues.size == shift.cabs.size
   proved require every cab in cabs { cab < shift.cabs.size and rooms.has(shift.cabs[cab].room()) }
   claim is_rising(result)
   claim every cab: Size {
     result.has(cab)
-      == (cabs.has(cab) and any party in parties { rules.has_room(shift, cab, party) })
+      == (cabs.has(cab)
+        and (not @queues[cab].is_empty()
+          or any party in parties { rules.has_room(shift, cab, party) }))
   }
 
   wanted = rooms.filter(room => parties.any(party => room.holds(shift.parties[party])))
@@ -295,7 +313,8 @@ fn Dispatcher.ride_for(self, shift: Shift, party: Size, cab: Size, now: Int) -> 
 // Returns the time of the next call or drop-off, if there is one.
 fn Dispatcher.next_event(self, shift: Shift, now: Int) -> Int? {
   proved require @knows_cabs(shift), @has_no_call_after(shift, now), @has_every_call(shift, now)
-  claim if result is some(event) { event > now }
+  proved require is_within_horizon(@rides)
+  claim if result is some(event) { now < event <= horizon(@rides.size) }
   claim is_quiet(shift, @rides, now, result)
 
   var times = @stands.map(stand => stand.since).filter(since => since > now)

@@ -24,9 +24,22 @@ spec fn Dispatcher.knows_parties(self, shift: Shift) -> Bool {
     and @calls_taken <= shift.parties.size
     and (every party in @calls_taken..shift.parties.size { not @is_served[party] })
     and is_rising(@waiting)
-    and every party: Size {
-      @waiting.has(party) == (party < @calls_taken and not @is_served[party])
+    and (every party: Size {
+      @waiting.has(party)
+        == (party < @calls_taken and not @is_served[party] and rules.is_flexible(shift, party))
+    })
+    and @knows_queues(shift)
+}
+
+spec fn Dispatcher.knows_queues(self, shift: Shift) -> Bool {
+  @queues.size == shift.cabs.size and every cab, queue in @queues {
+    every party: Size {
+      queue.has(party)
+        == (party < @calls_taken
+          and not rules.is_served(@rides, party)
+          and rules.is_promised(shift, cab, party))
     }
+  }
 }
 
 spec fn Dispatcher.has_no_call_after(self, shift: Shift, now: Int) -> Bool {
@@ -41,7 +54,7 @@ spec fn Dispatcher.has_every_call(self, shift: Shift, now: Int) -> Bool {
   }
 }
 
-// Neither list leaves out a party or a cab that could be matched now.
+// The list of cabs has each one that could be sent to one of the parties now.
 spec fn has_every_match(
   shift: Shift,
   earlier: [Ride],
@@ -49,9 +62,9 @@ spec fn has_every_match(
   parties: [Size],
   cabs: [Size],
 ) -> Bool {
-  every party: Size {
+  every party in parties {
     every cab: Size {
-      if rules.may_send(shift, earlier, now, cab, party) { parties.has(party) and cabs.has(cab) }
+      if rules.may_send(shift, earlier, now, cab, party) { cabs.has(cab) }
     }
   }
 }
@@ -66,9 +79,9 @@ spec fn has_pickup_times(
   costs.rows.size == parties.size and costs.cab_count == cabs.size and every row, party in parties {
     every column, cab in cabs {
       match costs.rows[row][column] {
-        some(cost) => rules.has_room(shift, cab, party)
+        some(cost) => rules.may_carry(shift, cab, party)
           and cost == rules.time_to_reach(shift, earlier, cab, party)
-        none => not rules.has_room(shift, cab, party)
+        none => not rules.may_carry(shift, cab, party)
       }
     }
   }
@@ -135,8 +148,9 @@ proof fn first_columns_are_first_cabs(
   }
 }
 
-// Every option is a plan for the table of pickup times, once it's renumbered by row and column.
-proof fn best_plan_is_best_round(
+// Every option for these parties is a plan for the table of pickup times, once it's renumbered by
+// row and column.
+proof fn best_plan_beats_listed_options(
   shift: Shift,
   earlier: [Ride],
   now: Int,
@@ -155,12 +169,11 @@ proof fn best_plan_is_best_round(
 
   require ranks_the_overdue(shift, now, parties, ranked), is_rising(parties)
   require rules.is_round(shift, earlier, now, round)
-  require rules.favors_first_cabs(shift, earlier, now, round)
   require carries_out(parties, cabs, costs, plan, round)
-  claim rules.is_best_round(shift, earlier, now, round)
+  claim is_best_among(shift, earlier, now, parties, round)
 
   prove every option: List<Pair> {
-    if rules.is_option(shift, earlier, now, option) {
+    if rules.is_option(shift, earlier, now, option) and serves_only(parties, option) {
       rules.is_no_worse(shift, earlier, now, round, option)
     }
   } by {
@@ -270,11 +283,17 @@ spec fn is_harmless(shift: Shift, rides: [Ride]) -> Bool {
   rules.everyone_fits(shift, rides)
     and rules.times_run_forward(shift, rides)
     and rules.nothing_is_double_booked(rides)
+    and rules.nobody_is_handed_over(shift, rides)
 }
 
 proof fn round_does_no_harm(shift: Shift, rides: [Ride], now: Int, round: [Ride]) {
   require is_harmless(shift, rides), rules.is_round(shift, rides, now, round)
   claim is_harmless(shift, rides + round)
+}
+
+proof fn round_follows_the_table(shift: Shift, rides: [Ride], now: Int, round: [Ride]) {
+  require rules.follows_the_table(shift, rides), rules.is_round(shift, rides, now, round)
+  claim rules.follows_the_table(shift, rides + round)
 }
 
 // If a cab could carry a party that's left, sending just that cab would beat sending none.
@@ -296,7 +315,7 @@ proof fn best_rounds_pass_nobody_over(shift: Shift, step: Int, rides: [Ride], no
   prove every ride in rides {
     every party in 0..shift.parties.size {
       if rules.is_overdue(shift, party, ride.sent)
-          and rules.has_room(shift, ride.cab, party)
+          and rules.may_carry(shift, ride.cab, party)
           and not (any own in rides { own.party == party and own.sent <= ride.sent }) {
         rules.outranks(shift, ride.party, party)
       }
@@ -304,6 +323,9 @@ proof fn best_rounds_pass_nobody_over(shift: Shift, step: Int, rides: [Ride], no
   } by {
     earlier = rides.filter(other => other.sent < ride.sent)
     round = rides.filter(other => other.sent == ride.sent)
+    prove rules.is_best_at(shift, rides, ride.sent)
+    prove round.has(ride)
+    prove not rules.is_served(earlier, party) and not rules.is_served(round, party)
     only_a_higher_party_takes_the_cab(shift, earlier, ride.sent, round, ride, party)
   }
 }
@@ -318,7 +340,7 @@ proof fn only_a_higher_party_takes_the_cab(
   party: Size,
 ) {
   require rules.is_best_round(shift, earlier, now, round), round.has(ride)
-  require rules.is_overdue(shift, party, now), rules.has_room(shift, ride.cab, party)
+  require rules.is_overdue(shift, party, now), rules.may_carry(shift, ride.cab, party)
   require not rules.is_served(earlier, party), not rules.is_served(round, party)
   claim rules.outranks(shift, ride.party, party)
 

@@ -58,7 +58,10 @@ pub fn best_plan(take costs: Costs, ranked: [Size]) -> List<Pair> {
   spec given = costs
   chosen = plan_by_rank(costs, ranked)
   costs.urgent = Set.of(chosen.map(pair => pair.party))
+  prove every party: Size { costs.urgent.has(party) == serves(chosen, party) }
+  prove every rival: List<Pair> { is_plan(costs, rival) == is_plan(given, rival) }
   plan = plans.best_plan(costs)
+  prove is_best(costs, plan)
   prove every other: List<Pair> {
     if is_plan(given, other) { is_no_worse(given, ranked, plan, other) }
   } by {

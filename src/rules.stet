@@ -11,6 +11,22 @@ pub spec fn has_room(shift: Shift, cab: Int, party: Int) -> Bool {
     and shift.parties[party].wheelchairs <= shift.cabs[cab].wheelchairs
 }
 
+// The party asked for this cab, and it has room.
+pub spec fn is_promised(shift: Shift, cab: Int, party: Int) -> Bool {
+  has_room(shift, cab, party) and shift.parties[party].asks_for is some(asked) and asked == cab
+}
+
+// The party asked for no cab, or for one that can't carry it.
+pub spec fn is_flexible(shift: Shift, party: Int) -> Bool {
+  not (shift.parties.get(party) is some(request)
+    and request.asks_for is some(asked)
+    and has_room(shift, asked, party))
+}
+
+pub spec fn may_carry(shift: Shift, cab: Int, party: Int) -> Bool {
+  is_promised(shift, cab, party) or (is_flexible(shift, party) and has_room(shift, cab, party))
+}
+
 pub spec fn is_served(rides: [Ride], party: Int) -> Bool {
   any ride in rides { ride.party == party }
 }
@@ -63,6 +79,8 @@ pub spec fn busy_until(earlier: [Ride], cab: Int) -> Int {
 
 // Where the cab's last party was going, or else where the cab started.
 pub spec fn place_of(shift: Shift, earlier: [Ride], cab: Int) -> Int {
+  claim if 0 <= cab < shift.cabs.size { 0 <= result < shift.places.size }
+
   last = earlier.last() else return shift.cabs.get(cab)?.start else 0
   if last.cab != cab { return place_of(shift, earlier[..earlier.size - 1], cab) }
   shift.parties.get(last.party)?.destination else 0
@@ -78,7 +96,7 @@ pub spec fn time_to_reach(shift: Shift, earlier: [Ride], cab: Int, party: Int) -
 }
 
 pub spec fn may_send(shift: Shift, earlier: [Ride], now: Int, cab: Int, party: Int) -> Bool {
-  has_room(shift, cab, party)
+  may_carry(shift, cab, party)
     and is_waiting(shift, earlier, party, now)
     and busy_until(earlier, cab) <= now
 }
@@ -232,6 +250,18 @@ pub spec fn everyone_fits(shift: Shift, rides: [Ride]) -> Bool {
   }
 }
 
+// A party only rides in another cab than it asked for if it wouldn't fit in that one.
+pub spec fn nobody_is_handed_over(shift: Shift, rides: [Ride]) -> Bool {
+  every ride in rides {
+    if shift.parties.get(ride.party) is some(party)
+        and party.asks_for is some(asked)
+        and asked != ride.cab {
+      shift.cabs.get(asked) is some(cab)
+        and (cab.seats < party.seats or cab.wheelchairs < party.wheelchairs)
+    }
+  }
+}
+
 pub spec fn times_run_forward(shift: Shift, rides: [Ride]) -> Bool {
   every ride in rides {
     shift.parties.get(ride.party) is some(party)
@@ -255,13 +285,14 @@ pub spec fn nobody_is_forgotten(shift: Shift, rides: [Ride]) -> Bool {
   }
 }
 
-// An overdue party never sees a cab that it fits go to somebody who falls due later, or never does.
+// An overdue party never sees a cab that may carry it go to somebody who falls due later, or never
+// does.
 pub spec fn nobody_is_passed_over(shift: Shift, rides: [Ride]) -> Bool {
   every ride in rides {
     every party in 0..shift.parties.size {
       if due_at(shift, party) is some(due)
           and due <= ride.sent
-          and has_room(shift, ride.cab, party) {
+          and may_carry(shift, ride.cab, party) {
         (any own in rides { own.party == party and own.sent <= ride.sent })
           or (due_at(shift, ride.party) is some(other_due) and other_due <= due)
       }
