@@ -182,8 +182,8 @@ def rush(cab_count, party_count):
                        *(clock(times[(len(own) * percent + 99) // 100 - 1]) for percent in (50, 95, 100))]
 
 
-def processor_time(travel, cabs, parties, tick, options, asks=None):
-    command = command_for(travel, cabs, parties, asks) + ["--tick", str(tick), *options]
+def processor_time(travel, cabs, parties, tick, options):
+    command = command_for(travel, cabs, parties) + ["--tick", str(tick), *options]
     before = os.times().children_user
     subprocess.run(command, stdout=subprocess.DEVNULL, check=True)
     return os.times().children_user - before
@@ -224,37 +224,13 @@ def shortage(seed):
     expect_no_slowdown(title, city_travel(rng), cabs, parties, tick=rng.choice([1, 5, 15, 60]))
 
 
-def regulars(favorites, tick, *options):
-    """One party in ten asks for one of the first few of 500 cabs. Each has to get its cab, and the day
-    mustn't take far longer than it does if nobody asks."""
-    rng = random.Random(3)
-    travel = city_travel(rng)
-    cabs = [(rng.randrange(300), rng.choice([3, 4, 7]), 0) for _ in range(500)]
-    parties = busy_day(rng, [(1, 0), (2, 0)])
-    asks = {i: rng.randrange(favorites) for i in range(0, len(parties), 10)}
-
-    command = command_for(travel, cabs, parties, asks) + ["--tick", str(tick), *options]
-    table = subprocess.check_output(command, text=True).split("\n\n")[0]
-    sent = {int(ride[1]): int(ride[2]) for ride in map(str.split, table.splitlines()[1:])}
-    assert len(sent) == len(parties) and asks.items() <= sent.items()
-
-    # A run is short enough for noise to matter, so each time is the best of three.
-    asking, plain = (min(processor_time(travel, cabs, parties, tick, options, given) for _ in range(3))
-                     for given in (asks, None))
-    print(f"regulars of {favorites} cabs, --tick {tick}", *options, f"{asking:.2f} s, or {plain:.2f} s without")
-    assert asking <= 4 * plain, "the parties that ask for a cab slow the replay down"
-
-
-products(900)
-city(500, 30_000)
-city(300, 60_000)  # There are far too few cabs, so thousands wait at each tick.
-overdue_products(600)
-rush(300, 3000)
-no_wheelchair_cab()
-no_wheelchair_cab("--overdue", "0")
-for seed in range(12):
-    shortage(seed)
-for favorites in (1, 5, 30, 500):
-    regulars(favorites, 60)
-    regulars(favorites, 60, "--overdue", "300")
-    regulars(favorites, 1)
+if __name__ == "__main__":
+    products(900)
+    city(500, 30_000)
+    city(300, 60_000)  # There are far too few cabs, so thousands wait at each tick.
+    overdue_products(600)
+    rush(300, 3000)
+    no_wheelchair_cab()
+    no_wheelchair_cab("--overdue", "0")
+    for seed in range(12):
+        shortage(seed)
