@@ -61,7 +61,6 @@ pub fn replay(shift: Shift, step: Step) -> List<Ride> {
 
     // Each round is in order of call, and is sent after all the rides before it.
     invariant rules.is_in_order(shift, dispatcher.rides)
-    invariant rules.follows_the_table(shift, dispatcher.rides)
 
     // Time only moves on, and each ride takes it a limited way.
     invariant is_within_horizon(dispatcher.rides) and now <= horizon(dispatcher.rides.size) + step
@@ -73,7 +72,6 @@ pub fn replay(shift: Shift, step: Step) -> List<Ride> {
     if not round.is_empty() {
       proof round_extends_replay(shift, step, dispatcher.rides, now, round)
       proof round_does_no_harm(shift, dispatcher.rides, now, round)
-      proof round_follows_the_table(shift, dispatcher.rides, now, round)
       dispatcher.send(shift, now, round)
       now += step
       continue

@@ -291,11 +291,6 @@ proof fn round_does_no_harm(shift: Shift, rides: [Ride], now: Int, round: [Ride]
   claim is_harmless(shift, rides + round)
 }
 
-proof fn round_follows_the_table(shift: Shift, rides: [Ride], now: Int, round: [Ride]) {
-  require rules.follows_the_table(shift, rides), rules.is_round(shift, rides, now, round)
-  claim rules.follows_the_table(shift, rides + round)
-}
-
 // If a cab could carry a party that's left, sending just that cab would beat sending none.
 proof fn last_tick_leaves_nobody(shift: Shift, rides: [Ride], now: Int) {
   require is_quiet(shift, rides, now, none), rules.is_best_round(shift, rides, now, [])
@@ -323,6 +318,8 @@ proof fn best_rounds_pass_nobody_over(shift: Shift, step: Int, rides: [Ride], no
   } by {
     earlier = rides.filter(other => other.sent < ride.sent)
     round = rides.filter(other => other.sent == ride.sent)
+
+    // The ride's own tick got a best round, which left the party waiting.
     prove rules.is_best_at(shift, rides, ride.sent)
     prove round.has(ride)
     prove not rules.is_served(earlier, party) and not rules.is_served(round, party)

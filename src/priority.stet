@@ -58,6 +58,8 @@ pub fn best_plan(take costs: Costs, ranked: [Size]) -> List<Pair> {
   spec given = costs
   chosen = plan_by_rank(costs, ranked)
   costs.urgent = Set.of(chosen.map(pair => pair.party))
+
+  // Without these steps, the proof below can run out of time once `replay` is around it.
   prove every party: Size { costs.urgent.has(party) == serves(chosen, party) }
   prove every rival: List<Pair> { is_plan(costs, rival) == is_plan(given, rival) }
   plan = plans.best_plan(costs)

@@ -130,9 +130,7 @@ proof fn contenders_are_enough(
       cab: pair.cab,
     })
 
-    prove puts_rivals_in(shift, earlier, now, parties, option, better)
     rivals_make_an_option(shift, earlier, now, parties, option, better)
-    prove rules.is_no_worse(shift, earlier, now, round, better)
     rivals_keep_rank(shift, earlier, now, parties, round, option, better)
     if round.size == option.size and rules.has_same_overdue(shift, now, round, option) {
       rivals_are_not_overdue(shift, earlier, now, parties, round, option, better)
@@ -209,6 +207,7 @@ proof fn rivals_are_not_overdue(
     if rules.is_overdue(shift, ride.party, now) { rules.would_serve(better, ride.party) }
   }
 
+  // So each rival went before its party by time or by call, and not by rank.
   prove every at, pair in better {
     pair.party == option[at].party or not rules.is_overdue(shift, pair.party, now)
   }
@@ -244,6 +243,8 @@ proof fn rivals_are_nearer(
   claim rules.is_nearer(shift, earlier, round, option)
 
   later_parties_save_time(shift, earlier, option, better, 0)
+
+  // If no time is saved, then none of the first parties has given way.
   if better.sum(pair => drive(shift, earlier, pair))
       == option.sum(pair => drive(shift, earlier, pair)) {
     prove every first in 0..=shift.parties.size {
