@@ -95,7 +95,7 @@ van is last.
 waited 39 minutes. With Ann's and Bob's rows swapped, it gave the right answer.
 
 SPEC.md allows either plan, so it's README.md's advice that fails. On a grid of 25 zones, five minutes
-apart, with 20 to 100 cabs and the vans listed last, 1,479 random ticks had a best plan that used no
+apart, with 20 to 100 cabs and the vans listed last, 1,579 random ticks had a best plan that used no
 van. A van was sent in 51 of them.
 
 ### Bug 2: a day that's short of wheelchair cabs takes up to a minute and a half
