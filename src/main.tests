@@ -438,3 +438,33 @@ test "asking for a cab that isn't in the fleet is refused" with scenarios {
       == refusal(`requests:3: asks_for must be a cab in the cabs file, but is "Saloon"`)
   })
 }
+
+const line_break = "a cell has a line break in it, or a stray quote such as a ditto mark"
+
+test "ditto marks are refused, and don't swallow a request or a cab" with scenarios {
+  requests = """
+    party,called,pickup,destination,seats,wheelchairs,note
+    Ann,08:00,Depot,Market,1,0,school
+    Bob,08:01,Depot,Market,1,0,"
+    Cy,08:02,Depot,Market,1,0,"
+    Di,08:03,Depot,Market,1,0,
+    """
+  cabs = """
+    cab,start,seats,wheelchairs,note
+    red,Depot,4,0,days
+    blue,Depot,4,0,"
+    van,Depot,4,1,"
+    """
+  (file, text) = each(("requests", requests), ("cabs", cabs))
+  with_example(() => {
+    write_file(file, "{text}\n")
+    expect run_command("cabs requests travel") == refusal("{file}:3: {line_break}")
+  })
+}
+
+test "so is a line break in the travel table, even in its corner" with scenarios {
+  with_example(() => {
+    write_file("travel", example_travel.utf8_lossy().replace("from", "\"to\nfrom\""))
+    expect run_command("cabs requests travel") == refusal("travel:1: {line_break}")
+  })
+}
