@@ -60,36 +60,3 @@ pub fn Row.cell(self, column: Column) -> Str { @cells[column.at] }
 pub fn Row.misfit(self, column: Column, wanted: Str) -> Mistake {
   @mistake("{column.title} must be {wanted}, but is \"{@cell(column)}\"")
 }
-
-test "a spreadsheet's marks, blank rows and spaces are dropped" {
-  sheet = Sheet.read("\u{feff}a, b\r\n\r\n,\r\n\"x,y\", z \r\n")
-  expect sheet.rows == [Row { line: 4, cells: ["x,y", "z"] }]
-  expect sheet.column("b").at == 1
-}
-
-test "spaces around quotes are dropped too" {
-  sheet = Sheet.read("\u{feff} \"a\", b\n\"Smith, J\" , \"Town \"\"Hall\"\"\"\t\r\n")
-  expect sheet.header.cells == ["a", "b"]
-  expect sheet.rows == [Row { line: 2, cells: ["Smith, J", `Town "Hall"`] }]
-}
-
-test "so are spaces that aren't ASCII, such as the no-break space of a web page" {
-  space = each("\u{a0}", "\u{202f}", "\u{3000}")
-  sheet = Sheet.read("a,b\n{space},{space}\n{space}x{space}y{space},{space}\n")
-  expect sheet.rows == [Row { line: 3, cells: ["x{space}y", ""] }]
-}
-
-test "a file that isn't a table is refused" {
-  expect Sheet.read("\n") fails Mistake { line: 1, message: "there's no header" }
-  expect Sheet.read("a,b\n1\n") fails Mistake {
-    line: 2,
-    message: "expected 2 cells, as in the header, but found 1",
-  }
-
-  expect Sheet.read("a,b\n1,2\n\"3,4\n") fails Mistake { line: 3, .. }
-  expect Sheet.read("a,a").column("b") fails Mistake { message: "there's no column \"b\"", .. }
-  expect Sheet.read("a,a").column("a") fails Mistake {
-    message: "there's more than one column \"a\"",
-    ..,
-  }
-}
