@@ -21,7 +21,7 @@ pub type Sheet { pub readonly header: Row, pub readonly rows: List<Row> }
 pub fn Sheet.read(text: Str) -> Sheet {
   strict = csv.repair(text, ',', csv.Leniency { trim_around_quotes: true })
   var reader = csv.reader(strict, ','), rows = List<Row>()
-  while reader.next() catch e { fail Mistake { line: e.line, message: "{e.kind.message()}" } } {
+  while next_line(edit reader) {
     cells = reader.row.map(cell => copy unicode.trim(cell))
     if cells.any(cell => not cell.is_empty()) { rows.push(Row { line: reader.line, cells }) }
   }
@@ -35,6 +35,23 @@ pub fn Sheet.read(text: Str) -> Sheet {
   }
 
   Sheet { header, rows }
+}
+
+const line_break = "a cell has a line break in it, or a stray quote such as a ditto mark"
+
+// Reads the next row, if there is one. CSV lets a quoted cell run on over several lines, but two
+// ditto marks would then swallow the rows between them.
+fn next_line(edit reader: csv.Reader) -> Bool {
+  has_row = reader.next() catch e {
+    if e.line > reader.line { fail Mistake { line: reader.line, message: line_break } }
+    fail Mistake { line: e.line, message: "{e.kind.message()}" }
+  }
+
+  if has_row and reader.row.any(cell => cell.has('\n') or cell.has('\r')) {
+    fail Mistake { line: reader.line, message: line_break }
+  }
+
+  has_row
 }
 
 pub data Column { title: Text, at: Size }

@@ -59,3 +59,7 @@ test "each line is a row of its own, or the first row that isn't is refused" (se
 test "a line break is refused even in a row that's otherwise blank" {
   expect Sheet.read("a,b\n,\"\n\"\n") fails Mistake { line: 2, .. }
 }
+
+test "a ditto mark is reported on its own line, and not where the next quote is" {
+  expect Sheet.read("a,b\n\n1,\"\n2,\n3,\"side door\"\n") fails Mistake { line: 3, .. }
+}
