@@ -468,3 +468,14 @@ test "so is a line break in the travel table, even in its corner" with scenarios
     expect run_command("cabs requests travel") == refusal("travel:1: {line_break}")
   })
 }
+
+test "a heading that's slightly off is refused, with the right spelling" with scenarios {
+  (heading, title, cell) =
+    each(("Asks For", "asks_for", "van"), ("overdue_after\u{200b}", "overdue_after", "0"))
+  with_example(() => {
+    write_file("requests", "{request_header.trim()},{heading}\nAnn,08:00,Depot,Market,1,0,{cell}\n")
+    expect run_command("cabs requests travel") == refusal(
+      "requests:1: the heading of column 7 must be exactly \"{title}\", with no invisible characters"
+    )
+  })
+}
