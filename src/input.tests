@@ -1,4 +1,5 @@
 import random
+import unicode
 import ./samples { random_shift }
 import ./sheet { Mistake }
 
@@ -180,6 +181,43 @@ test "mistakes in the cabs that are asked for" {
   }
 
   panic("the name was accepted")
+}
+
+// The title's letters in any case, among characters that are neither A to Z nor digits.
+fn disguised(title: Str, edit rng: random.Rng) -> Text {
+  marks = " _-.?\t\u{a0}\u{ad}\u{200b}\u{200e}\u{feff}\u{301}é\u{212a}\u{663}".char_list()
+  var heading = ""
+  for letter in title.replace("_", "").char_list().map(char => "{char}") + [""] {
+    while rng.chance(0.2) { heading.push_char(marks[rng.below(marks.size)]) }
+    heading.add(if rng.chance(0.3) { letter.upper_ascii() } else { letter })
+  }
+
+  heading
+}
+
+test "a disguised heading is refused, even beside the right one" (seed: u64) {
+  var rng = random.new(seed)
+  title = each("asks_for", "overdue_after")
+  header = each(request_header, asking_header, limit_header)
+  heading = disguised(title, edit rng)
+  _ = read_shift(travel, two_cabs, "\n{heading},{header}") catch e {
+    expect e.line == 2 and e.message.contains("\"{title}\"")
+    return
+  }
+
+  expect unicode.trim(heading) == title
+}
+
+test "with a letter or a digit more or less, it's some other column, and is skipped" (seed: u64) {
+  var rng = random.new(seed)
+  title = each("asks_for_receipt", "asks_for2", "tasks_for", "ask_for", "overdue", "")
+  requests = "{disguised(title, edit rng)},{request_header}van,p,8:00,A,B,1,0\n"
+  expect read_shift(travel, two_cabs, requests)
+    == read_shift(travel, two_cabs, request_header + "p,8:00,A,B,1,0\n")
+}
+
+test "the cabs file may have such a heading" {
+  expect read_shift(travel, "Asks For,{cab_header}x,van,A,4,1\n", request_header).cabs.size == 1
 }
 
 test "a request past the limit is refused" {
