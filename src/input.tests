@@ -200,12 +200,13 @@ test "a disguised heading is refused, even beside the right one" (seed: u64) {
   title = each("asks_for", "overdue_after")
   header = each(request_header, asking_header, limit_header)
   heading = disguised(title, edit rng)
+  if unicode.trim(heading) == title { return }  // That's no disguise.
   _ = read_shift(travel, two_cabs, "\n{heading},{header}") catch e {
     expect e.line == 2 and e.message.contains("\"{title}\"")
     return
   }
 
-  expect unicode.trim(heading) == title
+  panic("the heading was accepted")
 }
 
 test "with a letter or a digit more or less, it's some other column, and is skipped" (seed: u64) {

@@ -57,10 +57,28 @@ fn next_line(edit reader: csv.Reader) -> Bool {
 pub data Column { title: Text, at: Size }
 
 pub fn Sheet.column(self, title: Str) -> Column {
-  @optional_column(title) else fail @header.mistake("there's no column \"{title}\"")
+  @find_column(title) else fail @header.mistake("there's no column \"{title}\"")
 }
 
+// Refuses a heading that's nearly the title, since nobody would notice that it had been skipped.
 pub fn Sheet.optional_column(self, title: Str) -> Column? {
+  for at, heading in @header.cells {
+    if heading != title and letters_and_digits(heading) == letters_and_digits(title) {
+      fail @header.mistake(
+        "the heading of column {at + 1} must be exactly \"{title}\", with no invisible characters"
+      )
+    }
+  }
+
+  @find_column(title)
+}
+
+// Keeps just A to Z, in lower case, and 0 to 9.
+fn letters_and_digits(heading: Str) -> List<u8> {
+  heading.lower_ascii().bytes.filter(byte => byte is 'a'..='z' | '0'..='9')
+}
+
+fn Sheet.find_column(self, title: Str) -> Column? {
   at = try @header.cells.find_where(cell => cell == title)
   if @header.cells.count(cell => cell == title) > 1 {
     fail @header.mistake("there's more than one column \"{title}\"")
