@@ -479,3 +479,55 @@ test "a heading that's slightly off is refused, with the right spelling" with sc
     )
   })
 }
+
+test "the report says who didn't fit in the cab that they asked for" with scenarios {
+  requests = """
+    party,called,pickup,destination,seats,wheelchairs,asks_for,asks_for_receipt,note
+    Ann,08:00,Depot,Market,1,1,saloon,yes,"side door, 24"" chair"
+    """
+  report = """
+    TICK      PARTY  CAB  FROM     PICKUP  AT        DROP-OFF  AT        TO PICKUP  WAITED
+    08:00:00  Ann    van  Station  Depot   08:04:00  Market    08:09:00  0:04:00    0:04:00
+
+    Served 1 of 1 party.
+    Total time to pickups: 0:04:00
+    Longest wait: 0:04:00 (Ann)
+
+    Not as asked: Ann. There isn't room in saloon.
+    """
+  with_example(() => {
+    write_file("cabs", "cab,start,seats,wheelchairs\n" + saloon_and_van)
+    write_file("requests", requests)
+    expect run_command("cabs requests travel") == CommandResult { stdout: "{report}\n" }
+  })
+}
+
+test "they come last, in order of call, and don't include a party that fits no cab" with scenarios {
+  requests = """
+    Ann,08:01,Depot,Market,1,1,saloon
+    Bob,08:00,Station,Hospital,4,0,van
+    Cy,08:00,Depot,Airport,9,0,van
+    Di,08:02,Market,Depot,1,0,van
+    """
+  report = """
+    TICK      PARTY  CAB     FROM     PICKUP   AT        DROP-OFF  AT        TO PICKUP  WAITED
+    08:00:00  Bob    saloon  Depot    Station  08:04:00  Hospital  08:10:00  0:04:00    0:04:00
+    08:01:00  Ann    van     Station  Depot    08:05:00  Market    08:10:00  0:04:00    0:04:00
+    08:10:00  Di     van     Market   Market   08:10:00  Depot     08:15:00  0:00:00    0:08:00
+
+    Served 3 of 4 parties.
+    Total time to pickups: 0:08:00
+    Longest wait: 0:08:00 (Di)
+
+    GROUP       SERVED  OVERDUE  MEDIAN   P95      LONGEST
+    wheelchair  1       0        0:04:00  0:04:00  0:04:00
+    other       2       0        0:04:00  0:08:00  0:08:00
+    all         3       0        0:04:00  0:08:00  0:08:00
+
+    Not served: Cy. No cab has 9 seats and 0 wheelchair spaces.
+
+    Not as asked: Bob. There isn't room in van.
+    Not as asked: Ann. There isn't room in saloon.
+    """
+  expect_with_asks(saloon_and_van, requests, report, "--waits")
+}
