@@ -17,6 +17,7 @@ spec fn is_printable(shift: Shift, rides: [Ride]) -> Bool {
 
 pub fn text(shift: Shift, rides: [Ride], shows_waits: Bool = false) -> Text {
   proved require is_printable(shift, rides), rules.nobody_is_forgotten(shift, rides)
+  proved require rules.nobody_is_handed_over(shift, rides)
   claim terminates
   claim never panics
 
@@ -32,8 +33,10 @@ pub fn text(shift: Shift, rides: [Ride], shows_waits: Bool = false) -> Text {
     []
   }
 
-  spec below = if wording.unserved(shift).is_empty() { [] } else { "\n" + wording.unserved(shift) }
+  spec below =
+    wording.paragraph(wording.unserved(shift)) + wording.paragraph(wording.not_as_asked(shift))
   claim result == above + summary(shift, rides) + waits + below
+  claim wording.no_swap_is_silent(shift, rides)
 
   var report = ""
   if not rides.is_empty() {

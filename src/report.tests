@@ -180,7 +180,15 @@ fn model_lines(shift: Shift, rides: [Ride], shows_waits: Bool) -> List<Text> {
     )
   }
 
-  lines
+  swapped = shift.parties.filter_map(party => {
+    cab = shift.cabs[try party.asks_for]
+    has_room = cab.seats >= party.seats and cab.wheelchairs >= party.wheelchairs
+    if has_room or too_large.has(party) { return none }
+    some("Not as asked: {party.name}. There isn't room in {cab.name}.")
+  })
+
+  if not swapped.is_empty() { lines.push("") }
+  lines + swapped
 }
 
 test "every word of a random shift's report is right" (seed: u64) {

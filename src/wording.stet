@@ -2,7 +2,7 @@
 // share no function with the code that they judge.
 import ./dispatch { Ride }
 import ./rules
-import ./shift { Party, Shift }
+import ./shift { Cab, Party, Shift }
 
 pub spec fn span(seconds: Int) -> [u8] {
   minutes = seconds / 60
@@ -113,7 +113,7 @@ pub spec fn unserved(shift: Shift) -> [u8] {
 }
 
 pub spec fn unserved_line(shift: Shift, party: Party) -> [u8] {
-  if shift.cabs.any(cab => cab.seats >= party.seats and cab.wheelchairs >= party.wheelchairs) {
+  if shift.cabs.any(cab => fits_in(party, cab)) {
     return []
   }
 
@@ -124,6 +124,38 @@ pub spec fn unserved_line(shift: Shift, party: Party) -> [u8] {
     + " and "
     + counted(party.wheelchairs, "wheelchair space", "wheelchair spaces")
     + ".\n"
+}
+
+// This too goes by the fleet, so it says that "There isn't room" is true.
+pub spec fn not_as_asked(shift: Shift) -> [u8] {
+  shift.parties.flat_map(party => not_as_asked_line(shift, party))
+}
+
+pub spec fn not_as_asked_line(shift: Shift, party: Party) -> [u8] {
+  if party.asks_for is some(at)
+      and shift.cabs.get(at) is some(asked)
+      and not fits_in(party, asked)
+      and shift.cabs.any(cab => fits_in(party, cab)) {
+    "Not as asked: " + party.name + ". There isn't room in " + asked.name + ".\n"
+  } else {
+    []
+  }
+}
+
+// A served party that asked for a cab either rides in it or is listed, and never both.
+pub spec fn no_swap_is_silent(shift: Shift, rides: [Ride]) -> Bool {
+  every ride in rides {
+    if shift.parties.get(ride.party) is some(party) and party.asks_for is some(asked) {
+      (ride.cab == asked) == not_as_asked_line(shift, party).is_empty()
+    }
+  }
+}
+
+// A blank line comes before these lines, if there are any.
+pub spec fn paragraph(lines: [u8]) -> [u8] { if lines.is_empty() { [] } else { "\n" + lines } }
+
+spec fn fits_in(party: Party, cab: Cab) -> Bool {
+  cab.seats >= party.seats and cab.wheelchairs >= party.wheelchairs
 }
 
 spec fn counted(count: Int, one: [u8], many: [u8]) -> [u8] {
