@@ -1,10 +1,7 @@
 # Notes
 
 ## Open questions about the spec
-- What should happen to a party that asks for a cab without the seats or wheelchair spaces it needs?
-  The ticket has it ride in that cab and no other, but rule 1 forbids that cab, and rule 6 forbids
-  leaving the party behind if another can carry it. So it's treated as if it hadn't asked, with no
-  warning. The owner may prefer to have the file refused, or the party listed as not served.
+None.
 
 ## Rules that must always hold
 1. Nobody is sent a cab that lacks the seats or wheelchair spaces they need.
@@ -25,6 +22,9 @@
     even if it's overdue. A "plan" in these rules is one that gives no such party another cab.
 13. Asking reserves nothing and earns no priority.
 14. An `asks_for` column whose cells are all empty gives the same report as no column.
+15. In a file that's accepted, no line is ever read as part of another row.
+16. A served party that asked for a cab either rides in it or is listed as "Not as asked", and never
+    both.
 
 ## Other rules that a user would notice
 - Without a limit, a long wait only breaks ties, so a far-off party can be passed over for as long as
@@ -60,4 +60,5 @@
   files are read in the order travel, cabs, requests. Each is checked as a table before its values are.
 - Assignments are listed by tick and then by call. A tick that sends no cab prints nothing.
 - The longest wait is among those who were served. In a tie, the ride that's listed first is named.
-- Parties that no cab can carry are listed at the end, in order of call, and the exit code is still 0.
+- Parties that no cab can carry are listed in order of call, before any that are "Not as asked", and
+  the exit code is still 0.

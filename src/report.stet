@@ -1,5 +1,5 @@
-// Lays out a replay for the dispatcher: the assignments, a summary, the waits and who wasn't
-// served.
+// Lays out a replay for the dispatcher: the assignments, a summary, the waits, who wasn't served
+// and who didn't get the cab that they asked for.
 import unicode
 import ./clock
 import ./dispatch { Ride }
@@ -17,7 +17,6 @@ spec fn is_printable(shift: Shift, rides: [Ride]) -> Bool {
 
 pub fn text(shift: Shift, rides: [Ride], shows_waits: Bool = false) -> Text {
   proved require is_printable(shift, rides), rules.nobody_is_forgotten(shift, rides)
-  proved require rules.nobody_is_handed_over(shift, rides)
   claim terminates
   claim never panics
 
@@ -36,7 +35,6 @@ pub fn text(shift: Shift, rides: [Ride], shows_waits: Bool = false) -> Text {
   spec below =
     wording.paragraph(wording.unserved(shift)) + wording.paragraph(wording.not_as_asked(shift))
   claim result == above + summary(shift, rides) + waits + below
-  claim wording.no_swap_is_silent(shift, rides)
 
   var report = ""
   if not rides.is_empty() {
@@ -48,9 +46,13 @@ pub fn text(shift: Shift, rides: [Ride], shows_waits: Bool = false) -> Text {
     report.add("\n" + unicode.format_table(wait_rows(shift, rides), []))
   }
 
-  lines = unserved(shift, rides)
-  if not lines.is_empty() { report.add("\n{lines}") }
+  report.add(paragraph(unserved(shift, rides)))
+  report.add(paragraph(not_as_asked(shift, rides)))
   report
+}
+
+fn paragraph(lines: Str) -> Text {
+  if lines.is_empty() { "" } else { "\n{lines}" }
 }
 
 // Returns a header, and then a row for each ride.
@@ -166,6 +168,24 @@ fn unserved(shift: Shift, rides: [Ride]) -> Text {
     seats = party.seats.with_noun("seat", "seats")
     spaces = party.wheelchairs.with_noun("wheelchair space", "wheelchair spaces")
     lines.add("Not served: {party.name}. No cab has {seats} and {spaces}.\n")
+  }
+
+  lines
+}
+
+fn not_as_asked(shift: Shift, rides: [Ride]) -> Text {
+  proved require rules.everyone_fits(shift, rides), rules.nobody_is_forgotten(shift, rides)
+  claim result == wording.not_as_asked(shift)
+
+  served = Set.of(rides.map(ride => ride.party))
+  var lines = ""
+  for at, party in shift.parties {
+    invariant lines
+      == shift.parties[..at].flat_map(other => wording.not_as_asked_line(shift, other))
+
+    if party.asks_for is some(cab) and shift.promised_cab(at) is none and served.has(at) {
+      lines.add("Not as asked: {party.name}. There isn't room in {shift.cabs[cab].name}.\n")
+    }
   }
 
   lines

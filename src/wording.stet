@@ -113,9 +113,7 @@ pub spec fn unserved(shift: Shift) -> [u8] {
 }
 
 pub spec fn unserved_line(shift: Shift, party: Party) -> [u8] {
-  if shift.cabs.any(cab => fits_in(party, cab)) {
-    return []
-  }
+  if shift.cabs.any(cab => fits_in(party, cab)) { return [] }
 
   "Not served: "
     + party.name
@@ -143,8 +141,8 @@ pub spec fn not_as_asked_line(shift: Shift, party: Party) -> [u8] {
 }
 
 // A served party that asked for a cab either rides in it or is listed, and never both.
-pub spec fn no_swap_is_silent(shift: Shift, rides: [Ride]) -> Bool {
-  every ride in rides {
+pub proof fn no_swap_is_silent(shift: Shift, step: dispatch.Step) {
+  claim every ride in dispatch.replay(shift, step) {
     if shift.parties.get(ride.party) is some(party) and party.asks_for is some(asked) {
       (ride.cab == asked) == not_as_asked_line(shift, party).is_empty()
     }
@@ -152,7 +150,9 @@ pub spec fn no_swap_is_silent(shift: Shift, rides: [Ride]) -> Bool {
 }
 
 // A blank line comes before these lines, if there are any.
-pub spec fn paragraph(lines: [u8]) -> [u8] { if lines.is_empty() { [] } else { "\n" + lines } }
+pub spec fn paragraph(lines: [u8]) -> [u8] {
+  if lines.is_empty() { [] } else { "\n" + lines }
+}
 
 spec fn fits_in(party: Party, cab: Cab) -> Bool {
   cab.seats >= party.seats and cab.wheelchairs >= party.wheelchairs
