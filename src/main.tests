@@ -531,3 +531,60 @@ test "they come last, in order of call, and don't include a party that fits no c
     """
   expect_with_asks(saloon_and_van, requests, report, "--waits")
 }
+
+fn expect_from_north_to_south(cabs: Str, requests: Str, options: Str, report: Str) {
+  scenarios.run(main, autostart: false, () => {
+    write_file("cabs", "cab,start,seats,wheelchairs\n" + cabs)
+    write_file("requests", requests)
+    write_file(
+      "travel",
+      "from,North,Centre,South\nNorth,0,600,1200\nCentre,600,0,600\nSouth,1200,600,0\n",
+    )
+    expect run_command("cabs requests travel {options}") == CommandResult { stdout: "{report}\n" }
+  })
+}
+
+test "the van that's listed last stays free in a tie, even if that takes a chain of swaps"
+    with scenarios {
+  cabs = "red,North,4,0\nblue,South,4,0\nvan,North,4,1\n"
+  requests = """
+    party,called,pickup,destination,seats,wheelchairs
+    Ann,08:00,Centre,South,1,0
+    Bob,08:00,North,South,1,0
+    Cy,08:01,North,Centre,0,1
+    """
+  report = """
+    TICK      PARTY  CAB   FROM   PICKUP  AT        DROP-OFF  AT        TO PICKUP  WAITED
+    08:00:00  Ann    blue  South  Centre  08:10:00  South     08:20:00  0:10:00    0:10:00
+    08:00:00  Bob    red   North  North   08:00:00  South     08:20:00  0:00:00    0:00:00
+    08:01:00  Cy     van   North  North   08:01:00  Centre    08:11:00  0:00:00    0:00:00
+
+    Served 3 of 3 parties.
+    Total time to pickups: 0:10:00
+    Longest wait: 0:10:00 (Ann)
+    """
+  expect_from_north_to_south(cabs, requests, "", report)
+}
+
+test "so it does with limits and asks" with scenarios {
+  cabs = "red,North,4,0\nblue,South,4,0\nvan,North,4,1\nminibus,South,8,0\n"
+  requests = """
+    party,called,pickup,destination,seats,wheelchairs,asks_for
+    Ann,08:00,Centre,South,1,0,
+    Bob,08:00,North,South,1,0,
+    Di,08:00,South,Centre,1,0,minibus
+    Cy,08:01,North,Centre,0,1,
+    """
+  report = """
+    TICK      PARTY  CAB      FROM   PICKUP  AT        DROP-OFF  AT        TO PICKUP  WAITED   OVERDUE
+    08:00:00  Ann    blue     South  Centre  08:10:00  South     08:20:00  0:10:00    0:10:00  0:00:00
+    08:00:00  Bob    red      North  North   08:00:00  South     08:20:00  0:00:00    0:00:00  0:00:00
+    08:00:00  Di     minibus  South  South   08:00:00  Centre    08:10:00  0:00:00    0:00:00  0:00:00
+    08:01:00  Cy     van      North  North   08:01:00  Centre    08:11:00  0:00:00    0:00:00  0:00:00
+
+    Served 4 of 4 parties.
+    Total time to pickups: 0:10:00
+    Longest wait: 0:10:00 (Ann)
+    """
+  expect_from_north_to_south(cabs, requests, "--overdue 0", report)
+}
