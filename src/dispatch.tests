@@ -1,6 +1,7 @@
 import random
 import ./samples {
-  cab_at, call, crowded_shift, due_time, random_shift, street, with_random_asks, with_random_limits,
+  cab_at, call, crowded_shift, due_time, quiet_shift, random_shift, street, with_random_asks,
+  with_random_limits,
 }
 import ./shift { Cab, Party }
 
@@ -111,8 +112,8 @@ test "a party that asks for a cab without room is treated as if it hadn't asked"
   expect on_street([cab_at(0), cab_at(4)], [party]) == []
 }
 
-// The model's cab, which it moves as the rides say.
-type Taxi { cab: Cab, place: Place, busy_until: Int = 0 }
+// The model's cab, which it moves as the rides say. It outweighs all the earlier ones together.
+type Taxi { cab: Cab, weight: Int, place: Place, busy_until: Int = 0 }
 
 fn has_room(cab: Cab, party: Party) -> Bool {
   party.seats <= cab.seats and party.wheelchairs <= cab.wheelchairs
@@ -139,23 +140,29 @@ fn weights_of(shift: Shift, waiting: [Size], now: Int) -> List<Int> {
 }
 
 // Tries every plan. Returns the fewest parties that can be left waiting, the least that those can
-// weigh, the least pickup time that does both, and whether each party is left if the earliest
-// callers win the ties.
+// weigh, the least pickup time that does both, whether each party is left if the earliest callers
+// win the ties, and the least that the cabs which serve the others can then weigh.
 fn best_possible(
   shift: Shift,
   waiting: [Party],
   weights: [Int],
   free: [Taxi],
-) -> (Int, Int, Int, List<Bool>) {
-  party = waiting.first() else return (0, 0, 0, [])
-  (left, weight, time, is_left) = best_possible(shift, waiting[1..], weights[1..], free)
-  var best = (left + 1, weight + weights[0], time, [true] + is_left)
+) -> (Int, Int, Int, List<Bool>, Int) {
+  party = waiting.first() else return (0, 0, 0, [], 0)
+  (left, weight, time, is_left, cabs) = best_possible(shift, waiting[1..], weights[1..], free)
+  var best = (left + 1, weight + weights[0], time, [true] + is_left, cabs)
   for at, taxi in free {
     if not may_take(shift, taxi.cab, party) { continue }
-    (others_left, others_weight, others_time, is_other_left) =
+    (others_left, others_weight, others_time, is_other_left, other_cabs) =
       best_possible(shift, waiting[1..], weights[1..], free[..at] + free[at + 1..])
     drive = shift.travel[taxi.place][party.pickup]
-    option = (others_left, others_weight, others_time + drive, [false] + is_other_left)
+    option = (
+      others_left,
+      others_weight,
+      others_time + drive,
+      [false] + is_other_left,
+      other_cabs + taxi.weight,
+    )
     if option < best { best = option }
   }
 
@@ -165,7 +172,11 @@ fn best_possible(
 fn expect_right_replay(shift: Shift, step: Int) {
   rides = replay(shift, Step(step))
 
-  var taxis = shift.cabs.map(cab => Taxi { cab, place: cab.start })
+  var taxis = List<Taxi>()
+  for at, cab in shift.cabs {
+    taxis.push(Taxi { cab, weight: 2.pow(at), place: cab.start })
+  }
+
   var unserved = List.filled_by(shift.parties.size, party => Size(party)), seen = List<Ride>()
   for now in 0..700 by step {  // Eight rides can't take longer.
     waiting = unserved.filter(party => shift.parties[party].called <= now)
@@ -175,7 +186,8 @@ fn expect_right_replay(shift: Shift, step: Int) {
     sent = rides.filter(ride => ride.sent == now)
     is_left = waiting.map(party => not sent.any(ride => ride.party == party))
     weight = List.filled_by(waiting.size, at => weights[at] * Int(is_left[at])).sum()
-    expect (waiting.size - sent.size, weight, sent.sum(ride => ride.picked_up - now), is_left)
+    cabs = sent.sum(ride => taxis[ride.cab].weight)
+    expect (waiting.size - sent.size, weight, sent.sum(ride => ride.picked_up - now), is_left, cabs)
       == best
     expect Set.of(sent.map(ride => ride.cab)).size == sent.size
     expect sent.map(ride => ride.party).is_sorted()
@@ -234,4 +246,14 @@ test "so does every tick when parties ask for cabs, with or without limits" (see
   if each(false, true) { shift = with_random_limits(shift, edit rng) }
   shift = with_random_asks(shift, edit rng)
   expect_right_replay(shift, 1 + rng.below(7))
+}
+
+test "so does every tick of a quiet shift, where there's a choice of cabs to leave idle" (
+  seed: u64,
+) {
+  var rng = random.new(seed)
+  var shift = quiet_shift(edit rng)
+  if each(false, true) { shift = with_random_limits(shift, edit rng) }
+  if each(false, true) { shift = with_random_asks(shift, edit rng) }
+  expect_right_replay(shift, 7)
 }

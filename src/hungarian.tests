@@ -2,13 +2,15 @@ import random
 import ./plans
 
 // How good a plan is. The least is the best: it has the fewest left waiting, with the urgent ones
-// counted twice, then the least cost, and then leaves the latest parties waiting.
-type Rank = (Int, Int, List<Bool>)
+// counted twice, then the least cost, then leaves the latest parties waiting, and then the last
+// cabs idle.
+type Rank = (Int, Int, List<Bool>, Int)
 
 fn rank_of(costs: Costs, plan: [Pair]) -> Rank {
   total = plan.sum(pair => Int(costs.rows[pair.party][pair.cab] else panic("a forbidden pair")))
   waits = List.filled_by(costs.rows.size, party => not plan.any(pair => pair.party == party))
-  (waits.count(is_waiting => is_waiting) + costs.urgent.count(party => waits[party]), total, waits)
+  left = waits.count(is_waiting => is_waiting) + costs.urgent.count(party => waits[party])
+  (left, total, waits, plan.sum(pair => 2.pow(pair.cab)))
 }
 
 // Tries every way to go on from `plan`, which has settled the parties before `party`.

@@ -193,10 +193,44 @@ pub spec fn favors_first_cabs(shift: Shift, earlier: [Ride], now: Int, round: [R
   }
 }
 
+pub spec fn is_sent(round: [Ride], cab: Int) -> Bool {
+  any ride in round { ride.cab == cab }
+}
+
+pub spec fn would_send(option: [Pair], cab: Int) -> Bool {
+  any pair in option { pair.cab == cab }
+}
+
+// The option serves the same parties as the round, with the same total time to the pickups.
+pub spec fn is_equally_good(shift: Shift, earlier: [Ride], round: [Ride], option: [Pair]) -> Bool {
+  (every ride in round { would_serve(option, ride.party) })
+    and (every pair in option { is_served(round, pair.party) })
+    and round.sum(ride => ride.picked_up - ride.sent)
+      == option.sum(pair => time_to_reach(shift, earlier, pair.cab, pair.party))
+}
+
+// The option only leaves one of the round's cabs idle by sending a later one that the round
+// doesn't.
+pub spec fn spares_later_cabs(round: [Ride], option: [Pair]) -> Bool {
+  every ride in round {
+    would_send(option, ride.cab)
+      or any pair in option { pair.cab > ride.cab and not is_sent(round, pair.cab) }
+  }
+}
+
+pub spec fn spares_last_cabs(shift: Shift, earlier: [Ride], now: Int, round: [Ride]) -> Bool {
+  every option: List<Pair> {
+    if is_option(shift, earlier, now, option) and is_equally_good(shift, earlier, round, option) {
+      spares_later_cabs(round, option)
+    }
+  }
+}
+
 // It's the best by those steps, and settles ties as README.md says.
 pub spec fn is_best_round(shift: Shift, earlier: [Ride], now: Int, round: [Ride]) -> Bool {
   is_round(shift, earlier, now, round)
     and favors_first_cabs(shift, earlier, now, round)
+    and spares_last_cabs(shift, earlier, now, round)
     and every option: List<Pair> {
       if is_option(shift, earlier, now, option) { is_no_worse(shift, earlier, now, round, option) }
     }

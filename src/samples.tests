@@ -97,3 +97,11 @@ pub fn crowded_shift(edit rng: random.Rng) -> Shift {
 
   shift_of(travel, cabs, parties.sorted_by(party => party.called))
 }
+
+// Four parties call at once for six cabs, and every drive takes 0 or 1 second.
+pub fn quiet_shift(edit rng: random.Rng) -> Shift {
+  travel = List.filled_by(5, _ => List.filled_by(5, _ => Seconds(rng.below(2))))
+  cabs = List.filled_by(6, _ => cab_at(rng.below(5), 1 + rng.below(2)))
+  parties = List.filled_by(4, _ => call(0, rng.below(5), rng.below(5), 1 + rng.below(2)))
+  shift_of(travel, cabs, parties)
+}
