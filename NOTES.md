@@ -12,7 +12,8 @@ None.
 5. No party is sent two cabs, or is sent one before it has called.
 6. Nobody is forgotten: a party waits until it's served, unless no cab in the fleet can carry it.
 7. The same files always give the same assignments.
-8. Ties go to the earliest callers, and then to the first of the idle cabs, as README.md says.
+8. Ties go to the earliest callers, as README.md says. No tick sends a cab that an equally good plan
+   for the same parties leaves idle, unless that plan uses a later-listed cab that the tick leaves idle.
 9. Files that are accepted always get a whole report, which agrees with the replay.
 10. A tick leaves an overdue party waiting only if no plan could serve it together with all the
     higher-ranked overdue parties that the tick serves.

@@ -3,6 +3,7 @@
 import ./certificate
 import ./hungarian
 import ./shift { max_parties }
+import ./spares
 
 pub type Cost = u32
 
@@ -116,7 +117,9 @@ pub fn best_plan(costs: Costs) -> List<Pair> {
   claim terminates
   claim never panics
 
-  (plan, prices) = hungarian.search(costs)
+  (found, prices) = hungarian.search(costs)
+  var plan = found
+  spares.free_last_cabs(costs, prices, edit plan)
   if not certificate.shows_best(costs, plan, prices) { panic("the search missed the best plan") }
   plan
 }
