@@ -204,7 +204,7 @@ pub proof fn each_price_counts_once(plan: [Pair], parties: [Int], cabs: [Int]) {
   }
 }
 
-proof fn earns_all_the_prices(costs: Costs, plan: [Pair], prices: Prices) {
+pub proof fn earns_all_the_prices(costs: Costs, plan: [Pair], prices: Prices) {
   require prices.support(costs, plan)
   claim prices.reward * score(costs, plan) - total_cost(costs, plan)
     == prices.parties.sum() + prices.cabs.sum()

@@ -125,7 +125,6 @@ fn Dispatcher.best_round(self, shift: Shift, now: Int) -> List<Ride> {
   ranked = rank_overdue(shift, parties, now)
   plan = priority.best_plan(costs, ranked)
   round = plan.map(pair => @ride_for(shift, parties[pair.party], cabs[pair.cab], now))
-  proof first_columns_are_first_cabs(shift, @rides, now, parties, cabs, times, plan, round)
   proof best_plan_beats_listed_options(
     shift, @rides, now, parties, cabs, times, ranked, plan, round,
   )

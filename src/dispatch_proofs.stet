@@ -119,35 +119,6 @@ spec fn carries_out(
   }
 }
 
-proof fn first_columns_are_first_cabs(
-  shift: Shift,
-  earlier: [Ride],
-  now: Int,
-  parties: [Size],
-  cabs: [Size],
-  costs: Costs,
-  plan: [Pair],
-  round: [Ride],
-) {
-  require has_pickup_times(shift, earlier, parties, cabs, costs), is_rising(cabs)
-  require has_every_match(shift, earlier, now, parties, cabs)
-  require plans.favors_first_cabs(costs, plan), carries_out(parties, cabs, costs, plan, round)
-  require every ride in round { ride.sent == now }
-  claim rules.favors_first_cabs(shift, earlier, now, round)
-
-  prove every at, ride in round {
-    every cab in 0..ride.cab {
-      if rules.may_send(shift, earlier, now, cab, ride.party)
-          and rules.time_to_reach(shift, earlier, cab, ride.party) <= ride.picked_up - now {
-        any other in round { other.cab == cab }
-      }
-    }
-  } by {
-    column = cabs.find(cab) else 0
-    prove cabs.get(column) == cab and column < plan[at].cab
-  }
-}
-
 // Every option for these parties is a plan for the table of pickup times, once it's renumbered by
 // row and column.
 proof fn best_plan_beats_listed_options(
@@ -170,11 +141,16 @@ proof fn best_plan_beats_listed_options(
   require ranks_the_overdue(shift, now, parties, ranked), is_rising(parties)
   require rules.is_round(shift, earlier, now, round)
   require carries_out(parties, cabs, costs, plan, round)
+  require plans.spares_last_cabs(costs, plan), is_rising(cabs)
   claim is_best_among(shift, earlier, now, parties, round)
+  claim rules.spares_last_cabs(shift, earlier, now, round)
 
   prove every option: List<Pair> {
     if rules.is_option(shift, earlier, now, option) and serves_only(parties, option) {
       rules.is_no_worse(shift, earlier, now, round, option)
+        and if rules.is_equally_good(shift, earlier, round, option) {
+          rules.spares_later_cabs(round, option)
+        }
     }
   } by {
     other = option.map(pair => Pair {
@@ -190,12 +166,10 @@ proof fn best_plan_beats_listed_options(
     }
 
     prove plans.is_plan(costs, other)
-    prove every row, party in parties {
-      priority.serves(plan, row) == rules.is_served(round, party)
-    }
+    prove every row, party in parties { plans.serves(plan, row) == rules.is_served(round, party) }
 
     prove every row, party in parties {
-      priority.serves(other, row) == rules.would_serve(option, party)
+      plans.serves(other, row) == rules.would_serve(option, party)
     }
 
     prove every pair in option { parties.has(pair.party) }
@@ -205,6 +179,11 @@ proof fn best_plan_beats_listed_options(
       == option.sum(pair => rules.time_to_reach(shift, earlier, pair.cab, pair.party))
 
     prove plans.total_cost(costs, plan) == round.sum(ride => ride.picked_up - ride.sent)
+    if rules.is_equally_good(shift, earlier, round, option) {
+      prove plans.is_equally_good(costs, plan, other)
+      last_columns_are_last_cabs(parties, cabs, costs, plan, other, round, option)
+    }
+
     if priority.is_nearer(costs, plan, other)
         and plans.total_cost(costs, plan) == plans.total_cost(costs, other) {
       prove every first in 0..=shift.parties.size {
@@ -213,6 +192,60 @@ proof fn best_plan_beats_listed_options(
         rows = parties.find_where(party => party >= first) else parties.size
         prove round.count(ride => ride.party < first) == plans.served_among(rows, plan)
       }
+    }
+  }
+}
+
+proof fn last_columns_are_last_cabs(
+  parties: [Size],
+  cabs: [Size],
+  costs: Costs,
+  plan: [Pair],
+  other: [Pair],
+  round: [Ride],
+  option: [Pair],
+) {
+  require is_rising(cabs), carries_out(parties, cabs, costs, plan, round)
+  require other.size == option.size,
+    every at, pair in other { cabs.get(pair.cab) == option[at].cab }
+  require plans.spares_later_cabs(plan, other)
+  claim rules.spares_later_cabs(round, option)
+}
+
+// Sending the earlier cab instead would be an option that's as good, and that sends no later one.
+proof fn no_earlier_cab_is_skipped(shift: Shift, earlier: [Ride], now: Int, round: [Ride]) {
+  require rules.is_round(shift, earlier, now, round),
+    rules.spares_last_cabs(shift, earlier, now, round)
+  require every option: List<Pair> {
+    if rules.is_option(shift, earlier, now, option) {
+      rules.is_no_worse(shift, earlier, now, round, option)
+    }
+  }
+
+  claim rules.favors_first_cabs(shift, earlier, now, round)
+
+  prove every at, ride in round {
+    every cab in 0..ride.cab {
+      if rules.may_send(shift, earlier, now, cab, ride.party)
+          and rules.time_to_reach(shift, earlier, cab, ride.party) <= ride.picked_up - now {
+        rules.is_sent(round, cab)
+      }
+    }
+  } by {
+    if not rules.is_sent(round, cab) {
+      pairs = round.map(other => Pair { party: other.party, cab: other.cab })
+      prove pairs.sum(pair => rules.time_to_reach(shift, earlier, pair.cab, pair.party))
+        == round.sum(other => other.picked_up - other.sent)
+      option = pairs.with_item_at(at, Pair { party: ride.party, cab })
+      prove rules.is_option(shift, earlier, now, option)
+      prove every party: Size {
+        rules.is_served(round, party) == rules.would_serve(option, party)
+      }
+
+      prove rules.is_nearer(shift, earlier, round, option)
+      prove rules.is_equally_good(shift, earlier, round, option)
+      prove not rules.would_send(option, ride.cab)
+      prove rules.spares_later_cabs(round, option)
     }
   }
 }
@@ -229,18 +262,16 @@ proof fn ranks_carry_over(
   option: [Pair],
 ) {
   require ranks_the_overdue(shift, now, parties, ranked), priority.keeps_rank(ranked, plan, other)
-  require every row, party in parties {
-    priority.serves(plan, row) == rules.is_served(round, party)
-  }
+  require every row, party in parties { plans.serves(plan, row) == rules.is_served(round, party) }
 
   require every row, party in parties {
-    priority.serves(other, row) == rules.would_serve(option, party)
+    plans.serves(other, row) == rules.would_serve(option, party)
   }
 
   require every pair in option { parties.has(pair.party) }
   claim rules.keeps_rank(shift, now, round, option)
   claim if rules.has_same_overdue(shift, now, round, option) {
-    every row in ranked { priority.serves(plan, row) == priority.serves(other, row) }
+    every row in ranked { plans.serves(plan, row) == plans.serves(other, row) }
   }
 }
 

@@ -39,9 +39,10 @@ const unreached = Int.max_value()
 // plans are equally good, it's one that serves the earliest parties.
 pub fn search(costs: Costs) -> (List<Pair>, Prices) {
   claim plans.is_in_order(result.0)
-  claim plans.favors_first_parties(costs, result.0) and plans.favors_first_cabs(costs, result.0)
+  claim plans.favors_first_parties(costs, result.0)
   claim result.1.support(costs, result.0)
   claim certificate.outweighs(result.1.reward, min(costs.rows.size, costs.cab_count))
+  claim 2 * result.1.reward <= Int.max_value()
   claim terminates
   claim never panics
 
@@ -65,7 +66,7 @@ pub fn search(costs: Costs) -> (List<Pair>, Prices) {
   }
 
   for party in 0..party_count {
-    invariant state.is_solved(costs, party) and state.favors_first_cabs(costs)
+    invariant state.is_solved(costs, party)
     invariant state.knows_reach(costs, party, party)
     invariant state.prices.reward == reward
     invariant chains.lengths.size == costs.cab_count
@@ -124,7 +125,6 @@ fn Search.find_shortest_chain(
     and chains.is_settled.size == costs.cab_count
   claim @is_shortest(costs, chains, newcomer, result.1)
   claim @is_ending(chains, newcomer, result.0, result.1)
-  claim @takes_first_cabs(costs, chains, result.0)
   claim @leaves_out_latest(chains, newcomer, result.0, result.1)
   claim terminates
 
@@ -139,7 +139,6 @@ fn Search.find_shortest_chain(
     invariant @leads_back(chains, newcomer)
     invariant @adds_up(costs, chains)
     invariant @is_settled_to(chains, length)
-    invariant @takes_first_cabs(costs, chains, :left_out(left_out))
     invariant every cab, turn in chains.turns {
       if chains.is_settled[cab] { turn < chains.settled_count() } else { turn == costs.cab_count }
     }
@@ -172,10 +171,6 @@ fn Search.find_shortest_chain(
     reward = @prices.reward + bonus(costs, @prices.reward, party)
     cab = @extend_chains(costs.rows[party], party, reward, length, edit chains) else break
     length = chains.lengths[cab]
-
-    // An earlier spare cab that was as near to the taker would have come first.
-    prove @has_tried(costs, chains, chains.takers[cab])
-    prove @skips_no_spare(costs, chains.takers[cab], cab)
 
     // A chain of equal length might still leave out a later party, but none is after the newcomer.
     if length > left_out_length or (length == left_out_length and left_out == newcomer) { break }
@@ -290,9 +285,8 @@ fn Search.swap_along(
   newcomer: ProofOnly<Size>,
 ) {
   proved require @may_swap(costs, chains, newcomer, ending)
-  proved require @favors_first_cabs(costs), @takes_first_cabs(costs, chains, ending)
   proved require @chain_has_one_reach(costs, chains, newcomer, ending)
-  claim @is_solved(costs, newcomer + 1) and @favors_first_cabs(costs)
+  claim @is_solved(costs, newcomer + 1)
   claim @knows_reach(costs, newcomer + 1, newcomer)
   claim terminates
 
@@ -308,7 +302,7 @@ fn Search.swap_along(
       if holder is none { (old @party_of)[other] is none }
     }
 
-    invariant @has_tight_pairs(costs, newcomer + 1) and @favors_first_cabs(costs)
+    invariant @has_tight_pairs(costs, newcomer + 1)
     invariant @has_free_leftovers(if released is none { none } else { newcomer }, released)
     invariant @pairs_share_reach(if released is none { none } else { newcomer })
     invariant if released is some(next) { @reach.of_cab(next) == ending.reach(newcomer) }

@@ -53,6 +53,39 @@ pub proof fn size_is_limited(costs: Costs, plan: [Pair]) {
   pigeonhole_in_range(plan, pair => pair.cab, 0, costs.cab_count)
 }
 
+pub spec fn serves(plan: [Pair], party: Int) -> Bool {
+  any pair in plan { pair.party == party }
+}
+
+pub spec fn serves_all(plan: [Pair], other: [Pair]) -> Bool {
+  every pair in other { serves(plan, pair.party) }
+}
+
+pub spec fn sends(plan: [Pair], cab: Int) -> Bool {
+  any pair in plan { pair.cab == cab }
+}
+
+// If the other plan serves all of a group that this one does, it serves at least as many of them,
+// and only as many if they're the same.
+pub proof fn covering_counts(plan: [Pair], other: [Pair], is_in_group: fn(Size) -> Bool) {
+  require is_one_to_one(plan)
+  require every pair in plan {
+    if is_in_group(pair.party) { serves(other, pair.party) }
+  }
+
+  claim plan.count(pair => is_in_group(pair.party)) <= other.count(pair => is_in_group(pair.party))
+  claim if plan.count(pair => is_in_group(pair.party))
+      == other.count(pair => is_in_group(pair.party)) {
+    every pair in other {
+      if is_in_group(pair.party) { serves(plan, pair.party) }
+    }
+  }
+
+  mine = plan.filter(pair => is_in_group(pair.party))
+  theirs = other.filter(pair => is_in_group(pair.party)).map(pair => pair.party)
+  pigeonhole(mine, pair => pair.party, theirs)
+}
+
 pub spec fn is_in_order(plan: [Pair]) -> Bool {
   every i in 0..plan.size {
     every j in 0..i { plan[j].party < plan[i].party }
@@ -91,19 +124,27 @@ pub spec fn favors_first_parties(costs: Costs, plan: [Pair]) -> Bool {
   }
 }
 
-// Any earlier cab that a party could have had costs more than its own, or has another party.
-pub spec fn favors_first_cabs(costs: Costs, plan: [Pair]) -> Bool {
+// The other plan only leaves one of this one's cabs idle by sending a later one that this doesn't.
+pub spec fn spares_later_cabs(plan: [Pair], other: [Pair]) -> Bool {
   every pair in plan {
-    every cab in 0..pair.cab {
-      if is_as_near(costs, pair.party, cab, pair.cab) {
-        any other in plan { other.cab == cab }
-      }
-    }
+    sends(other, pair.cab)
+      or any later in other { later.cab > pair.cab and not sends(plan, later.cab) }
   }
 }
 
-pub spec fn is_as_near(costs: Costs, party: Int, cab: Int, other: Int) -> Bool {
-  is_allowed(costs, party, cab) and cost_at(costs, party, cab) <= cost_at(costs, party, other)
+// The other plan serves the same parties at the same cost.
+pub spec fn is_equally_good(costs: Costs, plan: [Pair], other: [Pair]) -> Bool {
+  serves_all(plan, other)
+    and serves_all(other, plan)
+    and total_cost(costs, plan) == total_cost(costs, other)
+}
+
+pub spec fn spares_last_cabs(costs: Costs, plan: [Pair]) -> Bool {
+  every other: List<Pair> {
+    if is_plan(costs, other) and is_equally_good(costs, plan, other) {
+      spares_later_cabs(plan, other)
+    }
+  }
 }
 
 // The search's answer is checked on every call, and is proved always to pass.
@@ -113,13 +154,15 @@ pub fn best_plan(costs: Costs) -> List<Pair> {
     if is_plan(costs, other) { is_as_good(costs, result, other) }
   }
 
-  claim favors_first_parties(costs, result) and favors_first_cabs(costs, result)
+  claim favors_first_parties(costs, result) and spares_last_cabs(costs, result)
   claim terminates
   claim never panics
 
   (found, prices) = hungarian.search(costs)
   var plan = found
+  spec before = plan
   spares.free_last_cabs(costs, prices, edit plan)
+  proof spares.first_parties_stay_favored(costs, prices, before, plan)
   if not certificate.shows_best(costs, plan, prices) { panic("the search missed the best plan") }
   plan
 }

@@ -5,10 +5,8 @@
 // can be chosen first, with no regard to the others, and it never costs a ride to insist on them.
 part priority_proofs
 
-import ./plans { Cost, Costs, Pair, is_plan, served_among, total_cost }
-
-pub spec fn serves(plan: [Pair], party: Int) -> Bool {
-  any pair in plan { pair.party == party }
+import ./plans {
+  Cost, Costs, Pair, covering_counts, is_plan, served_among, serves, serves_all, total_cost,
 }
 
 // The list has the overdue parties, highest first, and each just once.
@@ -47,7 +45,7 @@ pub spec fn is_no_worse(costs: Costs, ranked: [Size], plan: [Pair], other: [Pair
 pub fn best_plan(take costs: Costs, ranked: [Size]) -> List<Pair> {
   proved require is_ranking(costs, ranked)
   claim is_plan(old costs, result) and plans.is_in_order(result)
-  claim plans.favors_first_cabs(old costs, result)
+  claim plans.spares_last_cabs(old costs, result)
   claim every other: List<Pair> {
     if is_plan(old costs, other) { is_no_worse(old costs, ranked, result, other) }
   }

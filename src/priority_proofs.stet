@@ -1,10 +1,6 @@
 // Why choosing the overdue parties first gives the best plan.
 part of priority
 
-spec fn serves_all(plan: [Pair], other: [Pair]) -> Bool {
-  every pair in other { serves(plan, pair.party) }
-}
-
 spec fn can_grow(costs: Costs, plan: [Pair], size: Int) -> Bool {
   any larger: List<Pair> {
     is_plan(costs, larger) and larger.size >= size and serves_all(larger, plan)
@@ -33,27 +29,6 @@ proof fn grows_without_dropping_anyone(costs: Costs, plan: [Pair], other: [Pair]
   } else {
     pigeonhole(other, pair => pair.cab, cabs)
   }
-}
-
-// If the other plan serves all of a group that this one does, it serves at least as many of them,
-// and only as many if they're the same.
-proof fn covering_counts(plan: [Pair], other: [Pair], is_in_group: fn(Size) -> Bool) {
-  require plans.is_one_to_one(plan)
-  require every pair in plan {
-    if is_in_group(pair.party) { serves(other, pair.party) }
-  }
-
-  claim plan.count(pair => is_in_group(pair.party)) <= other.count(pair => is_in_group(pair.party))
-  claim if plan.count(pair => is_in_group(pair.party))
-      == other.count(pair => is_in_group(pair.party)) {
-    every pair in other {
-      if is_in_group(pair.party) { serves(plan, pair.party) }
-    }
-  }
-
-  mine = plan.filter(pair => is_in_group(pair.party))
-  theirs = other.filter(pair => is_in_group(pair.party)).map(pair => pair.party)
-  pigeonhole(mine, pair => pair.party, theirs)
 }
 
 spec fn is_best(costs: Costs, plan: [Pair]) -> Bool {

@@ -117,7 +117,7 @@ proof fn contenders_are_enough(
   require is_best_among(shift, earlier, now, parties, round)
   require rules.is_round(shift, earlier, now, round),
     every ride in round { parties.has(ride.party) }
-  require rules.favors_first_cabs(shift, earlier, now, round)
+  require rules.spares_last_cabs(shift, earlier, now, round)
   claim rules.is_best_round(shift, earlier, now, round)
 
   prove every option: List<Pair> {
@@ -137,6 +137,8 @@ proof fn contenders_are_enough(
       rivals_are_nearer(shift, earlier, round, option, better)
     }
   }
+
+  no_earlier_cab_is_skipped(shift, earlier, now, round)
 }
 
 // The pair's own party if that's in the list, or else a rival for its cab.
