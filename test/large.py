@@ -77,7 +77,7 @@ def city_travel(rng):
     return [[abs(x - u) + abs(y - v) + rng.randrange(60) for u, v in spots] for x, y in spots]
 
 
-def city(cab_count, party_count):
+def city_shift(cab_count, party_count):
     """A day in a city of 300 places, where all the cabs start at one depot."""
     rng = random.Random(1)
     travel = city_travel(rng)
@@ -85,6 +85,11 @@ def city(cab_count, party_count):
     parties = [(rng.randrange(86400), rng.randrange(300), rng.randrange(300),
                 rng.choice([1] * 30 + [2] * 10 + [3, 4, 5, 6, 8]), int(rng.random() < 0.05))
                for _ in range(party_count)]
+    return travel, cabs, parties
+
+
+def city(cab_count, party_count):
+    travel, cabs, parties = city_shift(cab_count, party_count)
     rides = replay(f"{cab_count} cabs and {party_count} requests", travel, cabs, parties)
 
     stands = [(start, 0) for start, _, _ in cabs]
