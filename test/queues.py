@@ -27,5 +27,21 @@ def too_few_wheelchair_cabs():
     expect_no_slowdown("40 wheelchair cabs in 900", travel, cabs, parties, 10, ["--wheelchair-overdue", "300"])
 
 
+def backlog(seed):
+    """Some share of the parties, or all of them, need sizes that only a few dozen cabs have. So they
+    queue for days, whatever the tick and the limits, and whether or not other cabs stand idle."""
+    rng = random.Random(seed)
+    sizes = rng.sample([(7, 0), (2, 1), (0, 2), (6, 1)], rng.randint(1, 3))
+    others = rng.choice([0, 1, 3])
+    fleet = rng.choices(sizes, k=rng.randint(15, 40)) + [(4, 0)] * (rng.randrange(500, 900) if others else 0)
+    cabs = [(rng.randrange(300), *size) for size in rng.sample(fleet, len(fleet))]
+    parties = busy_day(rng, [(1, 0)] * others * len(sizes) + sizes)
+    options = [[], ["--overdue", str(rng.choice([0, 300, 36_000]))], ["--wheelchair-overdue", "300"]][seed % 3]
+    title = f"one party in {others + 1} needs {sizes}"
+    expect_quick(title, city_travel(rng), cabs, parties, rng.choice([1, 10, 60]), options, factor=15)
+
+
 too_few_wheelchair_cabs()
 too_few_cabs()
+for seed in range(9):
+    backlog(seed)
