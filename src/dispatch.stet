@@ -16,13 +16,24 @@ pub data Ride { party: Size, cab: Size, origin: Place, sent: Int, picked_up: Int
 // A cab is at `place` from the time `since`, and is busy until then.
 type Stand { place: Place, since: Int }
 
+// A party waits for just one cab, or for any with this much room.
+type Need = cab(Size) | room(Room)
+
+fn need_of(shift: Shift, party: Size) -> Need {
+  proved require party < shift.parties.size
+  claim every cab: Size {
+    meets(shift, cab, result) == rules.may_carry(shift, cab, party)
+  }
+
+  if shift.promised_cab(party) is some(cab) { return :cab(cab) }
+  :room(shift.parties[party].room())
+}
+
 type Dispatcher {
   rides: List<Ride> = [],
   stands: List<Stand>,  // by cab
   calls_taken: Size = 0,
-  is_served: List<Bool>,     // by party
-  waiting: List<Size> = [],  // those who'll take any cab, in order of call
-  queues: List<List<Size>>,  // by cab: those who are waiting for just that one
+  queues: Map<Need, List<Size>> = Map(),  // the waiting parties, in order of call
 }
 
 // Returns the shift's rides, in order of tick and then of call.
@@ -47,8 +58,6 @@ pub fn replay(shift: Shift, step: Step) -> List<Ride> {
 
   var dispatcher = Dispatcher {
     stands: shift.cabs.map(cab => Stand { place: cab.start, since: 0 }),
-    is_served: List.filled(shift.parties.size, false),
-    queues: List.filled(shift.cabs.size, List<Size>()),
   }
 
   var now = 0
@@ -91,11 +100,7 @@ fn Dispatcher.take_calls(edit self, shift: Shift, now: Int) {
   claim @knows_parties(shift) and @has_no_call_after(shift, now) and @has_every_call(shift, now)
 
   while @calls_taken < shift.parties.size and shift.parties[@calls_taken].called <= now {
-    match shift.promised_cab(@calls_taken) {
-      some(cab) => @queues[cab].push(@calls_taken)
-      none => @waiting.push(@calls_taken)
-    }
-
+    @queues.get_or_insert(need_of(shift, @calls_taken), []).push(@calls_taken)
     @calls_taken += 1
   }
 }
@@ -108,17 +113,8 @@ fn Dispatcher.best_round(self, shift: Shift, now: Int) -> List<Ride> {
   claim rules.is_best_round(shift, @rides, now, result) and rules.is_in_order(shift, result)
   claim never panics
 
-  // Thousands may be waiting for one cab, or one kind, while hundreds of others stand idle. So the
-  // table leaves out whoever has no possible match, and has just one party from each cab's queue.
-  free = @free_cabs(now)
-  if free.is_empty() { return [] }
-  rooms = rooms_of(shift, free)
-  flexible = parties_that_fit(shift, @waiting, rooms)
-  parties = @with_queued_parties(shift, flexible, free, now)
-  prove has_every_contender(shift, @rides, now, parties)
+  (parties, cabs) = @shortlist(shift, now)
   if parties.is_empty() { return [] }
-  cabs = @wanted_cabs(shift, free, rooms, flexible)
-  prove has_every_match(shift, @rides, now, parties, cabs)
 
   costs = @pickup_times(shift, parties, cabs)
   spec times = costs
@@ -132,6 +128,60 @@ fn Dispatcher.best_round(self, shift: Shift, now: Int) -> List<Ride> {
   round
 }
 
+// Returns the parties and the cabs to put in a tick's table. Thousands may be waiting for one cab,
+// or one kind, while hundreds of others stand idle, so it leaves out those that can't be in the
+// best plan.
+fn Dispatcher.shortlist(self, shift: Shift, now: Int) -> (List<Size>, List<Size>) {
+  proved require @knows_cabs(shift), @knows_parties(shift)
+  proved require @has_no_call_after(shift, now), @has_every_call(shift, now)
+  claim is_rising(result.0)
+    and every party in result.0 { rules.is_waiting(shift, @rides, party, now) }
+  claim is_rising(result.1) and every cab in result.1 { @is_free(cab, now) }
+  claim has_every_contender(shift, @rides, now, result.0)
+  claim has_every_match(shift, @rides, now, result.0, result.1)
+  claim never panics
+
+  free = @free_cabs(now)
+  rooms = rooms_of(shift, free)
+  var parties = List<Size>(), is_wanted = List.filled(shift.cabs.size, false)
+  for need, queue in @queues {
+    invariant is_wanted.size == shift.cabs.size
+    invariant every party in parties { rules.is_waiting(shift, @rides, party, now) }
+    invariant every party: Size {
+      every cab: Size {
+        if rules.may_send(shift, @rides, now, cab, party) and not _rest.has(need_of(shift, party)) {
+          is_wanted[cab] and (parties.has(party) or is_outdone(shift, @rides, now, cab, party))
+        }
+      }
+    }
+
+    cabs = @cabs_for(shift, need, free, rooms, now)
+    if cabs.is_empty() { continue }
+    prove share_cabs(shift, @rides, now, queue, cabs)
+    parties.append(@contenders(shift, queue, cabs, now))
+    mark(cabs, edit is_wanted)
+  }
+
+  (in_order_of_call(parties), free.filter(cab => is_wanted[cab]))
+}
+
+fn mark(cabs: [Size], edit is_marked: List<Bool>) {
+  proved require every cab in cabs { cab < is_marked.size }
+  claim is_marked.size == old is_marked.size
+  claim every cab, was_marked in old is_marked { is_marked[cab] == (was_marked or cabs.has(cab)) }
+
+  for cab in cabs { is_marked[cab] = true }
+}
+
+// Also drops any repeats.
+fn in_order_of_call(take parties: List<Size>) -> List<Size> {
+  claim is_rising(result) and every party: Size { result.has(party) == (old parties).has(party) }
+
+  parties.sort()
+  parties.dedup()
+  parties
+}
+
 // Cabs come in just a few sizes, so it's much quicker to ask about each size than about each cab.
 fn rooms_of(shift: Shift, cabs: [Size]) -> List<Room> {
   proved require every cab in cabs { cab < shift.cabs.size }
@@ -142,75 +192,118 @@ fn rooms_of(shift: Shift, cabs: [Size]) -> List<Room> {
   rooms
 }
 
-fn parties_that_fit(shift: Shift, parties: [Size], rooms: [Room]) -> List<Size> {
-  proved require is_rising(parties), every party in parties { party < shift.parties.size }
-  claim is_rising(result)
-  claim every party: Size {
-    result.has(party)
-      == (parties.has(party) and any room in rooms { room.holds(shift.parties[party]) })
-  }
-
-  parties.filter(party => rooms.any(room => room.holds(shift.parties[party])))
-}
-
-// Adds the best of each cab's queue to the parties, in order of call.
-fn Dispatcher.with_queued_parties(
+// Returns the free cabs that meet the need. `rooms` has each free cab's room.
+fn Dispatcher.cabs_for(
   self,
   shift: Shift,
-  flexible: [Size],
-  cabs: [Size],
+  need: Need,
+  free: [Size],
+  rooms: [Room],
   now: Int,
 ) -> List<Size> {
-  proved require @knows_cabs(shift), @knows_parties(shift), is_rising(flexible), is_rising(cabs)
-  proved require every party in flexible { rules.is_flexible(shift, party) }
-  proved require every cab in cabs { cab < shift.cabs.size }
-  claim is_rising(result) and @adds_best_of_queues(shift, now, flexible, cabs, result)
+  proved require @stands.size == shift.cabs.size, if need is :cab(cab) { cab < shift.cabs.size }
+  proved require every cab: Size { free.has(cab) == @is_free(cab, now) }
+  proved require every cab in free { cab < shift.cabs.size and rooms.has(shift.cabs[cab].room()) }
+  claim every cab: Size {
+    result.has(cab) == (@is_free(cab, now) and meets(shift, cab, need))
+  }
 
-  var parties = copy flexible
-  for at, cab in cabs {
-    invariant is_rising(parties) and @adds_best_of_queues(shift, now, flexible, cabs[..at], parties)
+  match need {
+    :cab(cab) if @stands[cab].since <= now => [cab]
+    :room(least) if rooms.any(room => room.holds(least)) =>
+      free.filter(cab => shift.cabs[cab].room().holds(least))
+    else => []
+  }
+}
 
-    best = @best_in_queue(shift, cab, now) else continue
-    parties.insert(parties.partition_point(party => party < best), best)
+// Returns those in the queue who might get one of its cabs, perhaps with repeats. Each of n cabs
+// only needs its n best parties, since the other cabs always leave it one of them.
+fn Dispatcher.contenders(self, shift: Shift, queue: [Size], cabs: [Size], now: Int) -> List<Size> {
+  proved require @knows_cabs(shift), is_rising(queue), not cabs.is_empty()
+  proved require share_cabs(shift, @rides, now, queue, cabs)
+  claim every party in result { queue.has(party) }
+  claim every cab in cabs {
+    leaves_out_the_outdone(shift, @rides, now, cab, queue, result)
+  }
+
+  claim never panics
+
+  if queue.size <= cabs.size { return queue }
+  var parties = @best_for(shift, cabs[0], queue, cabs.size, now)
+
+  // Overdue parties rank the same for every cab.
+  if parties.all(party => shift.overdue_by(party, now) is not none) {
+    prove every cab in cabs {
+      leaves_out_the_outdone(shift, @rides, now, cab, queue, parties)
+    } by {
+      the_best_outdo_the_rest(shift, @rides, now, queue, cabs, cab, parties)
+    }
+
+    return parties
+  }
+
+  // If the cabs' lists could cover the queue, they aren't worth making.
+  if queue.size / cabs.size < cabs.size { return queue }
+  proof the_best_outdo_the_rest(shift, @rides, now, queue, cabs, cabs[0], parties)
+  for at in 1..cabs.size {
+    invariant every party in parties { queue.has(party) }
+    invariant every cab in cabs[..at] {
+      leaves_out_the_outdone(shift, @rides, now, cab, queue, parties)
+    }
+
+    best = @best_for(shift, cabs[at], queue, cabs.size, now)
+    proof the_best_outdo_the_rest(shift, @rides, now, queue, cabs, cabs[at], best)
+    parties.append(best)
   }
 
   parties
 }
 
-// A plan serves at most one of a cab's queue, and which one makes no difference to the rest of the
-// plan. So a tick's steps come down to rank, then time to the pickup, and then order of call.
-fn Dispatcher.best_in_queue(self, shift: Shift, cab: Size, now: Int) -> Size? {
-  proved require @knows_cabs(shift), @knows_parties(shift), cab < shift.cabs.size
-  claim (result is none) == @queues[cab].is_empty()
-  claim if result is some(best) { @is_best_in_queue(shift, now, cab, best) }
-
-  @queues[cab].min_by(party => match shift.overdue_by(party, now) {
-    some(seconds) => (0, -seconds, party)
-    none => (1, Int(shift.travel[@stands[cab].place][shift.parties[party].pickup]), party)
-  })
-}
-
-// Returns the cabs that have a queue, or can carry one of the parties. `rooms` has each cab's room.
-fn Dispatcher.wanted_cabs(
+// Returns the first so many that the cab would go to, by rank, then time to the pickup, and then
+// order of call.
+fn Dispatcher.best_for(
   self,
   shift: Shift,
-  cabs: [Size],
-  rooms: [Room],
-  parties: [Size],
+  cab: Size,
+  queue: [Size],
+  count: Size,
+  now: Int,
 ) -> List<Size> {
-  proved require every party in parties { party < shift.parties.size }
-  proved require is_rising(cabs), @queues.size == shift.cabs.size
-  proved require every cab in cabs { cab < shift.cabs.size and rooms.has(shift.cabs[cab].room()) }
-  claim is_rising(result)
-  claim every cab: Size {
-    result.has(cab)
-      == (cabs.has(cab)
-        and (not @queues[cab].is_empty()
-          or any party in parties { rules.has_room(shift, cab, party) }))
+  proved require @knows_cabs(shift), cab < shift.cabs.size, 1 <= count <= queue.size
+  proved require is_rising(queue), every party in queue { party < shift.parties.size }
+  claim result.size == count and are_best(shift, @rides, now, cab, queue, result)
+  claim never panics
+
+  drives = shift.travel[@stands[cab].place]
+  var best = List<(Int, Size)>()
+  for at, party in queue {
+    invariant best.size == min(at, count)
+    invariant every i in 0..best.size {
+      every j in 0..i { best[j] < best[i] }
+    }
+
+    invariant every key in best {
+      queue[..at].has(key.1) and key.0 == standing(shift, @rides, now, cab, key.1)
+    }
+
+    invariant every other in queue[..at] {
+      (any key in best { key.1 == other })
+        or (best.size == count and goes_before(shift, @rides, now, cab, best[count - 1].1, other))
+    }
+
+    key = match shift.overdue_by(party, now) {
+      some(seconds) => (-1 - seconds, party)
+      none => (Int(drives[shift.parties[party].pickup]), party)
+    }
+
+    prove key.0 == standing(shift, @rides, now, cab, party)
+    prove every other in best { other.1 < party }
+    if best.size == count and best[count - 1] < key { continue }
+    best.insert(best.partition_point(other => other < key), key)
+    best.truncate(count)
   }
 
-  wanted = rooms.filter(room => parties.any(party => room.holds(shift.parties[party])))
-  cabs.filter(cab => wanted.has(shift.cabs[cab].room()) or not @queues[cab].is_empty())
+  best.map(key => key.1)
 }
 
 // Returns where the overdue parties are in `parties`, by when they fell due and then in that order.
@@ -245,6 +338,7 @@ fn Dispatcher.send(edit self, shift: Shift, now: Int, round: [Ride]) {
   claim @knows_cabs(shift) and @knows_parties(shift)
 
   for at, ride in round {
+    invariant @rides == old @rides + round[..at] and @knows_parties(shift)
     invariant every later in round[at..] {
       later.cab < @stands.size and @stands[later.cab].since <= now
     }
@@ -254,19 +348,33 @@ fn Dispatcher.send(edit self, shift: Shift, now: Int, round: [Ride]) {
       since: ride.dropped_off,
     }
 
-    @is_served[ride.party] = true
-    @queues[ride.cab].retain(party => party != ride.party)
+    leave_queue(edit @queues, need_of(shift, ride.party), ride.party)
     @rides.push(ride)
   }
+}
 
-  @waiting.retain(party => not @is_served[party])
+// An empty queue is dropped, so that later ticks needn't look at it.
+fn leave_queue(edit queues: Map<Need, List<Size>>, need: Need, party: Size) {
+  proved require queues.get(need) is some(queue) and is_rising(queue) and queue.has(party)
+  claim every other: Need {
+    if other != need { queues.get(other) == (old queues).get(other) }
+  }
+
+  claim if queues.get(need) is some(queue) { is_rising(queue) and not queue.is_empty() }
+  claim every other: Size {
+    is_queued(queues, need, other) == (other != party and is_queued(old queues, need, other))
+  }
+
+  claim never panics
+
+  edit queue = queues.get(need) else panic("a waiting party has a queue")
+  _ = queue.remove(queue.partition_point(other => other < party))
+  if queue.is_empty() { _ = queues.swap_remove(need) }
 }
 
 fn Dispatcher.free_cabs(self, now: Int) -> List<Size> {
   claim is_rising(result)
-  claim every cab: Size {
-    result.has(cab) == (cab < @stands.size and @stands[cab].since <= now)
-  }
+  claim every cab: Size { result.has(cab) == @is_free(cab, now) }
 
   var free = List<Size>()
   for cab, stand in @stands {
@@ -295,7 +403,7 @@ fn Dispatcher.pickup_times(self, shift: Shift, parties: [Size], cabs: [Size]) ->
 }
 
 fn Dispatcher.pickup_time(self, shift: Shift, party: Size, cab: Size) -> Cost? {
-  if not shift.cabs[cab].room().holds(shift.parties[party]) { return none }
+  if not shift.cabs[cab].room().holds(shift.parties[party].room()) { return none }
   shift.travel[@stands[cab].place][shift.parties[party].pickup]
 }
 

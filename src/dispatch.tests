@@ -1,7 +1,7 @@
 import random
 import ./samples {
-  cab_at, call, crowded_shift, due_time, quiet_shift, random_shift, street, with_random_asks,
-  with_random_limits,
+  backlogged_shift, cab_at, call, crowded_shift, due_time, quiet_shift, random_shift, street,
+  with_random_asks, with_random_limits,
 }
 import ./shift { Cab, Party }
 
@@ -256,4 +256,12 @@ test "so does every tick of a quiet shift, where there's a choice of cabs to lea
   if each(false, true) { shift = with_random_limits(shift, edit rng) }
   if each(false, true) { shift = with_random_asks(shift, edit rng) }
   expect_right_replay(shift, 7)
+}
+
+test "so does every tick when a queue is too long for all of it to be in the table" (seed: u64) {
+  var rng = random.new(seed)
+  var shift = backlogged_shift(edit rng)
+  if rng.chance(0.5) { shift = with_random_limits(shift, edit rng) }
+  if rng.chance(0.3) { shift = with_random_asks(shift, edit rng) }
+  expect_right_replay(shift, 3 + rng.below(5))
 }

@@ -14,32 +14,28 @@ spec fn Dispatcher.knows_cabs(self, shift: Shift) -> Bool {
   }
 }
 
-spec fn Dispatcher.knows_served(self, shift: Shift) -> Bool {
-  @is_served.size == shift.parties.size
-    and every party, is_served in @is_served { is_served == rules.is_served(@rides, party) }
+spec fn Dispatcher.is_free(self, cab: Size, now: Int) -> Bool {
+  cab < @stands.size and @stands[cab].since <= now
 }
 
+spec fn is_queued(queues: Map<Need, List<Size>>, need: Need, party: Size) -> Bool {
+  queues.get(need) is some(queue) and queue.has(party)
+}
+
+// Whoever has called and hasn't been served is in the queue for its need, and nobody else is.
 spec fn Dispatcher.knows_parties(self, shift: Shift) -> Bool {
-  @knows_served(shift)
-    and @calls_taken <= shift.parties.size
-    and (every party in @calls_taken..shift.parties.size { not @is_served[party] })
-    and is_rising(@waiting)
-    and (every party: Size {
-      @waiting.has(party)
-        == (party < @calls_taken and not @is_served[party] and rules.is_flexible(shift, party))
+  @calls_taken <= shift.parties.size
+    and (every ride in @rides { ride.party < @calls_taken })
+    and (every party in 0..@calls_taken {
+      rules.is_served(@rides, party) or is_queued(@queues, need_of(shift, party), party)
     })
-    and @knows_queues(shift)
-}
-
-spec fn Dispatcher.knows_queues(self, shift: Shift) -> Bool {
-  @queues.size == shift.cabs.size and every cab, queue in @queues {
-    every party: Size {
-      queue.has(party)
-        == (party < @calls_taken
+    and every need, queue in @queues {
+      not queue.is_empty() and is_rising(queue) and every party in queue {
+        party < @calls_taken
           and not rules.is_served(@rides, party)
-          and rules.is_promised(shift, cab, party))
+          and need_of(shift, party) == need
+      }
     }
-  }
 }
 
 spec fn Dispatcher.has_no_call_after(self, shift: Shift, now: Int) -> Bool {

@@ -1,5 +1,28 @@
-// Shows that a tick loses nothing by considering only the best party in each cab's queue.
+// Shows that a tick loses nothing by considering only the best few of each queue.
 part of dispatch
+
+spec fn meets(shift: Shift, cab: Size, need: Need) -> Bool {
+  cab < shift.cabs.size and match need {
+    :cab(own) => cab == own
+    :room(least) => shift.cabs[cab].room().holds(least)
+  }
+}
+
+// Each party in the queue could be sent any of these cabs now, and no other.
+spec fn share_cabs(shift: Shift, earlier: [Ride], now: Int, queue: [Size], cabs: [Size]) -> Bool {
+  (every cab in cabs { cab < shift.cabs.size }) and every party in queue {
+    party < shift.parties.size and every cab: Size {
+      rules.may_send(shift, earlier, now, cab, party) == cabs.has(cab)
+    }
+  }
+}
+
+// The lower this is, the better the party's claim to the cab. It's negative if the party is
+// overdue.
+spec fn standing(shift: Shift, earlier: [Ride], now: Int, cab: Int, party: Int) -> Int {
+  if rules.due_at(shift, party) is some(due) and due <= now { return due - now - 1 }
+  rules.time_to_reach(shift, earlier, cab, party)
+}
 
 // The tick's steps would give the cab to this party rather than to the other.
 spec fn goes_before(
@@ -10,59 +33,110 @@ spec fn goes_before(
   party: Int,
   other: Int,
 ) -> Bool {
-  if rules.is_overdue(shift, other, now) { return rules.outranks(shift, party, other) }
-  time = rules.time_to_reach(shift, earlier, cab, party)
-  other_time = rules.time_to_reach(shift, earlier, cab, other)
-  rules.is_overdue(shift, party, now) or time < other_time or (time == other_time and party < other)
+  mine = standing(shift, earlier, now, cab, party)
+  theirs = standing(shift, earlier, now, cab, other)
+  mine < theirs or (mine == theirs and party < other)
 }
 
-spec fn Dispatcher.is_best_in_queue(self, shift: Shift, now: Int, cab: Int, best: Size) -> Bool {
-  @queues.get(cab) is some(queue) and queue.has(best) and every other in queue {
-    other == best or goes_before(shift, @rides, now, cab, best, other)
-  }
-}
-
-// `parties` has the flexible ones and the best of each of these cabs' queues, and none from
-// elsewhere.
-spec fn Dispatcher.adds_best_of_queues(
-  self,
-  shift: Shift,
-  now: Int,
-  flexible: [Size],
-  cabs: [Size],
-  parties: [Size],
-) -> Bool {
-  (every cab in cabs { cab < @queues.size })
-    and (every party in flexible { parties.has(party) })
-    and (every party in parties {
-      flexible.has(party) or any cab in cabs { @queues[cab].has(party) }
-    })
-    and every cab in cabs {
-      @queues[cab].is_empty() or any best in parties { @is_best_in_queue(shift, now, cab, best) }
-    }
-}
-
-// The rival is waiting for just this cab, and goes before the party.
-spec fn is_rival(
+// These parties go before all the rest of the queue.
+spec fn are_best(
   shift: Shift,
   earlier: [Ride],
   now: Int,
   cab: Int,
-  rival: Int,
-  party: Int,
+  queue: [Size],
+  best: [Size],
 ) -> Bool {
-  rules.is_promised(shift, cab, rival)
-    and rules.is_waiting(shift, earlier, rival, now)
-    and goes_before(shift, earlier, now, cab, rival, party)
+  best.all_distinct(party => party) and every party in best {
+    queue.has(party) and every other in queue {
+      best.has(other) or goes_before(shift, earlier, now, cab, party, other)
+    }
+  }
 }
 
-// Whoever could be sent a cab now is in the list, or has a rival for that cab there.
+// The option leaves the rival waiting, though it could have the pair's cab and goes before its
+// party.
+spec fn is_rival(
+  shift: Shift,
+  earlier: [Ride],
+  now: Int,
+  option: [Pair],
+  pair: Pair,
+  rival: Size,
+) -> Bool {
+  rules.may_send(shift, earlier, now, pair.cab, rival)
+    and not rules.would_serve(option, rival)
+    and goes_before(shift, earlier, now, pair.cab, rival, pair.party)
+}
+
+// Any option that sends this cab to this party has a rival for it.
+spec fn is_outdone(shift: Shift, earlier: [Ride], now: Int, cab: Size, party: Size) -> Bool {
+  opaque
+
+  every option: List<Pair> {
+    if rules.is_option(shift, earlier, now, option) and option.has(Pair { party, cab }) {
+      any rival: Size {
+        is_rival(shift, earlier, now, option, Pair { party, cab }, rival)
+      }
+    }
+  }
+}
+
+spec fn leaves_out_the_outdone(
+  shift: Shift,
+  earlier: [Ride],
+  now: Int,
+  cab: Size,
+  queue: [Size],
+  parties: [Size],
+) -> Bool {
+  every party in queue {
+    parties.has(party) or is_outdone(shift, earlier, now, cab, party)
+  }
+}
+
+// There aren't enough cabs to serve all the best and another of the queue too.
+proof fn the_best_outdo_the_rest(
+  shift: Shift,
+  earlier: [Ride],
+  now: Int,
+  queue: [Size],
+  cabs: [Size],
+  cab: Size,
+  best: [Size],
+) {
+  require share_cabs(shift, earlier, now, queue, cabs),
+    are_best(shift, earlier, now, cab, queue, best),
+    best.size == cabs.size
+  claim leaves_out_the_outdone(shift, earlier, now, cab, queue, best)
+
+  prove every party in queue {
+    every option: List<Pair> {
+      if not best.has(party)
+          and rules.is_option(shift, earlier, now, option)
+          and option.has(Pair { party, cab }) {
+        any rival: Size {
+          is_rival(shift, earlier, now, option, Pair { party, cab }, rival)
+        }
+      }
+    }
+  } by {
+    if best.first_where(rival => not rules.would_serve(option, rival)) is some(rival) {
+      prove is_rival(shift, earlier, now, option, Pair { party, cab }, rival)
+    } else {
+      served = option.filter(pair => queue.has(pair.party))
+      pigeonhole(served, pair => pair.cab, cabs)
+      pigeonhole(best + [party], one => one, served.map(pair => pair.party))
+    }
+  }
+}
+
+// Whoever could be sent a cab now is in the list, or is outdone for that cab.
 spec fn has_every_contender(shift: Shift, earlier: [Ride], now: Int, parties: [Size]) -> Bool {
   every party: Size {
     every cab: Size {
       if rules.may_send(shift, earlier, now, cab, party) {
-        parties.has(party)
-          or any rival in parties { is_rival(shift, earlier, now, cab, rival, party) }
+        parties.has(party) or is_outdone(shift, earlier, now, cab, party)
       }
     }
   }
@@ -86,26 +160,6 @@ spec fn is_best_among(
   }
 }
 
-// `better` is the option with a rival in place of each party that isn't in the list.
-spec fn puts_rivals_in(
-  shift: Shift,
-  earlier: [Ride],
-  now: Int,
-  parties: [Size],
-  option: [Pair],
-  better: [Pair],
-) -> Bool {
-  better.size == option.size and serves_only(parties, better) and every at, pair in option {
-    better[at].cab == pair.cab
-      and if parties.has(pair.party) {
-        better[at].party == pair.party
-      } else {
-        is_rival(shift, earlier, now, pair.cab, better[at].party, pair.party)
-      }
-  }
-}
-
-// Putting rivals in makes no option worse, and the round is as good as any that has them.
 proof fn contenders_are_enough(
   shift: Shift,
   earlier: [Ride],
@@ -125,159 +179,84 @@ proof fn contenders_are_enough(
       rules.is_no_worse(shift, earlier, now, round, option)
     }
   } by {
-    better = option.map(pair => Pair {
-      party: contender(shift, earlier, now, parties, pair),
-      cab: pair.cab,
-    })
-
-    rivals_make_an_option(shift, earlier, now, parties, option, better)
-    rivals_keep_rank(shift, earlier, now, parties, round, option, better)
-    if round.size == option.size and rules.has_same_overdue(shift, now, round, option) {
-      rivals_are_not_overdue(shift, earlier, now, parties, round, option, better)
-      rivals_are_nearer(shift, earlier, round, option, better)
-    }
+    rivals_lead_to_the_list(shift, earlier, now, parties, round, option)
   }
 
   no_earlier_cab_is_skipped(shift, earlier, now, round)
 }
 
-// The pair's own party if that's in the list, or else a rival for its cab.
-spec fn contender(shift: Shift, earlier: [Ride], now: Int, parties: [Size], pair: Pair) -> Size {
-  if parties.has(pair.party) { return pair.party }
-  parties.first_where(rival => is_rival(shift, earlier, now, pair.cab, rival, pair.party))
-    else pair.party
+// How many of the shift's parties go before the pair's, for its cab.
+spec fn count_ahead(shift: Shift, earlier: [Ride], now: Int, pair: Pair) -> Int {
+  claim result >= 0
+
+  range_list(0, shift.parties.size)
+    .count(other => goes_before(shift, earlier, now, pair.cab, other, pair.party))
 }
 
-// A rival can't be in another pair, since it has no other cab.
-proof fn rivals_make_an_option(
-  shift: Shift,
-  earlier: [Ride],
-  now: Int,
-  parties: [Size],
-  option: [Pair],
-  better: [Pair],
-) {
-  require rules.is_option(shift, earlier, now, option)
-  require puts_rivals_in(shift, earlier, now, parties, option, better)
-  claim rules.is_option(shift, earlier, now, better)
-}
-
-// The round serves an overdue party's rival, or else somebody who outranks them both.
-proof fn rivals_keep_rank(
+// Put in a rival for any party that isn't in the list, until they all are. That makes the option no
+// worse, and the round is as good as what it ends up as.
+proof fn rivals_lead_to_the_list(
   shift: Shift,
   earlier: [Ride],
   now: Int,
   parties: [Size],
   round: [Ride],
   option: [Pair],
-  better: [Pair],
 ) {
-  require puts_rivals_in(shift, earlier, now, parties, option, better), plans.is_one_to_one(better)
-  require rules.keeps_rank(shift, now, round, better),
+  require has_every_contender(shift, earlier, now, parties),
+    is_best_among(shift, earlier, now, parties, round)
+  require rules.is_option(shift, earlier, now, option),
     every ride in round { parties.has(ride.party) }
-  claim rules.keeps_rank(shift, now, round, option)
+  claim rules.is_no_worse(shift, earlier, now, round, option)
+  decreases option.sum(pair => count_ahead(shift, earlier, now, pair))
 
-  prove every at, pair in option {
-    if rules.is_overdue(shift, pair.party, now) and not rules.is_served(round, pair.party) {
-      any ride in round {
-        rules.outranks(shift, ride.party, pair.party) and not rules.would_serve(option, ride.party)
-      }
+  at = option.find_where(pair => not parties.has(pair.party)) else return
+  prove is_outdone(shift, earlier, now, option[at].cab, option[at].party)
+  prove any rival: Size { is_rival(shift, earlier, now, option, option[at], rival) }
+  prove every rival: Size {
+    if is_rival(shift, earlier, now, option, option[at], rival) {
+      rules.is_no_worse(shift, earlier, now, round, option)
     }
   } by {
-    cases rules.is_served(round, better[at].party)
+    better = option.with_item_at(at, Pair { party: rival, cab: option[at].cab })
+    prove count_ahead(shift, earlier, now, better[at])
+      < count_ahead(shift, earlier, now, option[at])
+    rivals_lead_to_the_list(shift, earlier, now, parties, round, better)
+    a_rival_does_no_worse(shift, earlier, now, round, option, at, rival, better)
   }
 }
 
-// An overdue rival could be served with all the round's overdue parties, so it wouldn't be waiting.
-proof fn rivals_are_not_overdue(
+proof fn a_rival_does_no_worse(
   shift: Shift,
   earlier: [Ride],
   now: Int,
-  parties: [Size],
   round: [Ride],
   option: [Pair],
+  at: Int,
+  rival: Size,
   better: [Pair],
 ) {
-  require puts_rivals_in(shift, earlier, now, parties, option, better), plans.is_one_to_one(better)
-  require rules.keeps_rank(shift, now, round, better),
-    every ride in round { parties.has(ride.party) }
-  require rules.has_same_overdue(shift, now, round, option)
-  claim rules.has_same_overdue(shift, now, round, better)
-  claim is_nearer_in_each_pair(shift, earlier, better, option)
+  require rules.is_option(shift, earlier, now, option), 0 <= at < option.size
+  require is_rival(shift, earlier, now, option, option[at], rival),
+    not rules.is_served(round, option[at].party)
+  require better == option.with_item_at(at, Pair { party: rival, cab: option[at].cab })
+  require rules.is_no_worse(shift, earlier, now, round, better)
+  claim rules.is_no_worse(shift, earlier, now, round, option)
 
-  prove every ride in round {
-    if rules.is_overdue(shift, ride.party, now) { rules.would_serve(better, ride.party) }
+  party = option[at].party
+  prove every other: Size {
+    rules.would_serve(better, other)
+      == (other == rival or (other != party and rules.would_serve(option, other)))
   }
 
-  // So each rival went before its party by time or by call, and not by rank.
-  prove every at, pair in better {
-    pair.party == option[at].party or not rules.is_overdue(shift, pair.party, now)
-  }
-}
-
-spec fn drive(shift: Shift, earlier: [Ride], pair: Pair) -> Int {
-  rules.time_to_reach(shift, earlier, pair.cab, pair.party)
-}
-
-// Each pair has a shorter drive than the option's, or as long a one to a party that's no later.
-spec fn is_nearer_in_each_pair(
-  shift: Shift,
-  earlier: [Ride],
-  better: [Pair],
-  option: [Pair],
-) -> Bool {
-  better.size == option.size and every at, pair in option {
-    drive(shift, earlier, better[at]) + Int(better[at].party > pair.party)
-      <= drive(shift, earlier, pair)
-  }
-}
-
-// If the totals tie then so does each pair, and no party was replaced by a later one.
-proof fn rivals_are_nearer(
-  shift: Shift,
-  earlier: [Ride],
-  round: [Ride],
-  option: [Pair],
-  better: [Pair],
-) {
-  require is_nearer_in_each_pair(shift, earlier, better, option)
-  require rules.is_nearer(shift, earlier, round, better)
-  claim rules.is_nearer(shift, earlier, round, option)
-
-  later_parties_save_time(shift, earlier, option, better, 0)
-
-  // If no time is saved, then none of the first parties has given way.
-  if better.sum(pair => drive(shift, earlier, pair))
-      == option.sum(pair => drive(shift, earlier, pair)) {
-    prove every first in 0..=shift.parties.size {
-      plans.served_among(first, option) <= plans.served_among(first, better)
-    } by {
-      later_parties_save_time(shift, earlier, option, better, first)
-    }
-  }
-}
-
-// Each of the first parties that gives way to a later one saves at least a second.
-proof fn later_parties_save_time(
-  shift: Shift,
-  earlier: [Ride],
-  option: [Pair],
-  better: [Pair],
-  first: Int,
-) {
-  require is_nearer_in_each_pair(shift, earlier, better, option)
-  claim plans.served_among(first, option) - plans.served_among(first, better)
-    <= option.sum(pair => drive(shift, earlier, pair))
-      - better.sum(pair => drive(shift, earlier, pair))
-  decreases option.size
-
-  if not option.is_empty() {
-    later_parties_save_time(
-      shift,
-      earlier,
-      option[..option.size - 1],
-      better[..better.size - 1],
-      first,
-    )
+  // The round serves an overdue party's rival, or else somebody who outranks them both.
+  prove if rules.is_overdue(shift, party, now) { rules.outranks(shift, rival, party) }
+  prove rules.keeps_rank(shift, now, round, option) by { cases rules.is_served(round, rival) }
+  if round.size == option.size and rules.has_same_overdue(shift, now, round, option) {
+    // An overdue rival could be served with all the round's overdue parties, so it wouldn't be
+    // waiting.
+    prove not rules.is_overdue(shift, rival, now)
+    prove rules.has_same_overdue(shift, now, round, better)
+    prove rules.is_nearer(shift, earlier, round, option)
   }
 }

@@ -105,3 +105,14 @@ pub fn quiet_shift(edit rng: random.Rng) -> Shift {
   parties = List.filled_by(4, _ => call(0, rng.below(5), rng.below(5), 1 + rng.below(2)))
   shift_of(travel, cabs, parties)
 }
+
+// Up to sixteen parties, most of one size, wait for two or three cabs.
+pub fn backlogged_shift(edit rng: random.Rng) -> Shift {
+  travel = List.filled_by(6, _ => List.filled_by(6, _ => Seconds(rng.below(4))))
+  cabs = List.filled_by(2 + rng.below(2), _ => cab_at(rng.below(6), 1 + rng.below(2)))
+  parties = List.filled_by(10 + rng.below(7), _ => {
+    call(Seconds(rng.below(3)), rng.below(6), rng.below(6), 1 + rng.below(5) / 4)
+  })
+
+  shift_of(travel, cabs, parties.sorted_by(party => party.called))
+}

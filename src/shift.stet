@@ -64,14 +64,16 @@ pub fn Shift.has_limits(self) -> Bool {
 pub fn Shift.promised_cab(self, party: Size) -> Size? {
   request = @parties[party]
   cab = try request.asks_for
-  if @cabs[cab].room().holds(request) { cab } else { none }
+  if @cabs[cab].room().holds(request.room()) { cab } else { none }
 }
 
-// What a cab can hold.
+// What a cab can hold, or a party takes up.
 pub data Room { seats: Size, wheelchairs: Size }
 
 pub fn Cab.room(self) -> Room { Room { seats: @seats, wheelchairs: @wheelchairs } }
 
-pub fn Room.holds(self, party: Party) -> Bool {
-  @seats >= party.seats and @wheelchairs >= party.wheelchairs
+pub fn Party.room(self) -> Room { Room { seats: @seats, wheelchairs: @wheelchairs } }
+
+pub fn Room.holds(self, other: Room) -> Bool {
+  @seats >= other.seats and @wheelchairs >= other.wheelchairs
 }
