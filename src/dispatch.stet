@@ -246,11 +246,6 @@ fn Dispatcher.contenders(self, shift: Shift, queue: [Size], cabs: [Size], now: I
   if queue.size / cabs.size < cabs.size { return queue }
   proof the_best_outdo_the_rest(shift, @rides, now, queue, cabs, cabs[0], parties)
   for at in 1..cabs.size {
-    invariant every party in parties { queue.has(party) }
-    invariant every cab in cabs[..at] {
-      leaves_out_the_outdone(shift, @rides, now, cab, queue, parties)
-    }
-
     best = @best_for(shift, cabs[at], queue, cabs.size, now)
     proof the_best_outdo_the_rest(shift, @rides, now, queue, cabs, cabs[at], best)
     parties.append(best)
@@ -297,7 +292,6 @@ fn Dispatcher.best_for(
     }
 
     prove key.0 == standing(shift, @rides, now, cab, party)
-    prove every other in best { other.1 < party }
     if best.size == count and best[count - 1] < key { continue }
     best.insert(best.partition_point(other => other < key), key)
     best.truncate(count)

@@ -238,10 +238,7 @@ proof fn no_earlier_cab_is_skipped(shift: Shift, earlier: [Ride], now: Int, roun
         rules.is_served(round, party) == rules.would_serve(option, party)
       }
 
-      prove rules.is_nearer(shift, earlier, round, option)
       prove rules.is_equally_good(shift, earlier, round, option)
-      prove not rules.would_send(option, ride.cab)
-      prove rules.spares_later_cabs(round, option)
     }
   }
 }
@@ -348,8 +345,6 @@ proof fn best_rounds_pass_nobody_over(shift: Shift, step: Int, rides: [Ride], no
 
     // The ride's own tick got a best round, which left the party waiting.
     prove rules.is_best_at(shift, rides, ride.sent)
-    prove round.has(ride)
-    prove not rules.is_served(earlier, party) and not rules.is_served(round, party)
     only_a_higher_party_takes_the_cab(shift, earlier, ride.sent, round, ride, party)
   }
 }

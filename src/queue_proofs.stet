@@ -212,7 +212,6 @@ proof fn rivals_lead_to_the_list(
 
   at = option.find_where(pair => not parties.has(pair.party)) else return
   prove is_outdone(shift, earlier, now, option[at].cab, option[at].party)
-  prove any rival: Size { is_rival(shift, earlier, now, option, option[at], rival) }
   prove every rival: Size {
     if is_rival(shift, earlier, now, option, option[at], rival) {
       rules.is_no_worse(shift, earlier, now, round, option)
@@ -244,19 +243,12 @@ proof fn a_rival_does_no_worse(
   claim rules.is_no_worse(shift, earlier, now, round, option)
 
   party = option[at].party
-  prove every other: Size {
-    rules.would_serve(better, other)
-      == (other == rival or (other != party and rules.would_serve(option, other)))
-  }
 
   // The round serves an overdue party's rival, or else somebody who outranks them both.
   prove if rules.is_overdue(shift, party, now) { rules.outranks(shift, rival, party) }
-  prove rules.keeps_rank(shift, now, round, option) by { cases rules.is_served(round, rival) }
   if round.size == option.size and rules.has_same_overdue(shift, now, round, option) {
     // An overdue rival could be served with all the round's overdue parties, so it wouldn't be
     // waiting.
     prove not rules.is_overdue(shift, rival, now)
-    prove rules.has_same_overdue(shift, now, round, better)
-    prove rules.is_nearer(shift, earlier, round, option)
   }
 }

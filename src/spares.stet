@@ -22,6 +22,7 @@ pub fn free_last_cabs(costs: Costs, prices: Prices, edit plan: List<Pair>) {
   // A settled cab's party, or its lack of one, is final.
   var is_settled = List.filled(costs.cab_count, false)
   for cab in reverse 0..costs.cab_count {
+    // The plan is as good as it was, and keeps the rule for the cabs that have had their turns.
     invariant prices.support(costs, plan) and has_same_parties(plan, old plan)
     invariant is_settled_from(costs, prices, plan, is_settled, cab)
     invariant spares_cabs_from(costs, plan, cab)

@@ -132,7 +132,6 @@ proof fn spares_one_more(
       settled_parties_stay_inside(costs, prices, plan, other, is_settled, first)
     } else {
       prove plans.is_equally_good(costs, before, other)
-      prove pays_for_freeing(before, other, cab)
     }
   }
 }
@@ -156,9 +155,7 @@ proof fn settled_parties_stay_inside(
   mine = plan.filter(pair => is_settled.get(pair.cab) == true)
   theirs = other.filter(pair => is_settled.get(pair.cab) == true)
   pigeonhole(mine, pair => pair.party, theirs.map(pair => pair.party))
-  prove every pair in theirs { sends(plan, pair.cab) }
   pigeonhole(theirs, pair => pair.cab, mine.map(pair => pair.cab))
-  prove mine.map(pair => pair.cab).has(cab)
 }
 
 // A plan that earns all the prices can't have any slack, or leave a cab with a price idle.
@@ -168,11 +165,12 @@ proof fn ties_have_the_same_prices(costs: Costs, prices: Prices, plan: [Pair], o
     plans.is_equally_good(costs, plan, other)
   claim prices.support(costs, other)
 
+  // The same parties give the same score.
   plans.covering_counts(plan, other, _ => true)
   plans.covering_counts(other, plan, _ => true)
   plans.covering_counts(plan, other, party => costs.urgent.has(party))
   plans.covering_counts(other, plan, party => costs.urgent.has(party))
-  prove plans.is_tie(costs, plan, other)
+
   certificate.earns_all_the_prices(costs, plan, prices)
   certificate.earnings_follow_the_score(costs, prices.reward, other)
   prove other.sum(pair => certificate.earned_by(costs, prices.reward, pair))
@@ -208,6 +206,7 @@ proof fn moving_makes_a_tie(costs: Costs, prices: Prices, before: [Pair], after:
 
   prove plans.score(costs, before) == plans.score(costs, after)
 
+  // Both earn all the prices, so they cost the same.
   certificate.earns_all_the_prices(costs, before, prices)
   certificate.earns_all_the_prices(costs, after, prices)
 }
@@ -225,7 +224,4 @@ pub proof fn first_parties_stay_favored(
   claim plans.favors_first_parties(costs, after)
 
   moving_makes_a_tie(costs, prices, before, after)
-  prove every first in 0..=costs.rows.size {
-    plans.served_among(first, before) == plans.served_among(first, after)
-  }
 }
