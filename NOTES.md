@@ -56,6 +56,7 @@ None.
   or Arabic text.
 - A party that needs no seat and no wheelchair space is refused.
 - A line break is an LF or a CR. One in a cell is refused even if the row is otherwise blank.
+- A heading that's nearly `asks_for` or `overdue_after` is refused even if the right one is there too.
 - Blank rows are skipped, and so are other columns in the cabs and requests files.
 - A mistake in the input stops the run before anything is assigned, and only one is reported. The
   files are read in the order travel, cabs, requests. Each is checked as a table before its values are.
