@@ -29,6 +29,16 @@ fn need_of(shift: Shift, party: Size) -> Need {
   :room(shift.parties[party].room())
 }
 
+fn Need.is_met_by(self, shift: Shift, cab: Size) -> Bool {
+  proved require cab < shift.cabs.size
+  claim result == meets(shift, cab, self)
+
+  match self {
+    :cab(own) => cab == own
+    :room(least) => shift.cabs[cab].room().holds(least)
+  }
+}
+
 type Dispatcher {
   rides: List<Ride> = [],
   stands: List<Stand>,  // by cab
@@ -211,7 +221,7 @@ fn Dispatcher.cabs_for(
   match need {
     :cab(cab) if @stands[cab].since <= now => [cab]
     :room(least) if rooms.any(room => room.holds(least)) =>
-      free.filter(cab => shift.cabs[cab].room().holds(least))
+      free.filter(cab => need.is_met_by(shift, cab))
     else => []
   }
 }
@@ -387,18 +397,20 @@ fn Dispatcher.pickup_times(self, shift: Shift, parties: [Size], cabs: [Size]) ->
   claim never panics
 
   proof pigeonhole_in_range(parties, party => party, 0, shift.parties.size)
-  rows = parties.map(party => match shift.promised_cab(party) {
-    some(promised) =>
-      cabs.map(cab => if cab == promised { @pickup_time(shift, party, cab) } else { none })
-    none => cabs.map(cab => @pickup_time(shift, party, cab))
-  })
-
-  Costs { cab_count: cabs.size, rows }
+  Costs { cab_count: cabs.size, rows: parties.map(party => @pickup_row(shift, party, cabs)) }
 }
 
-fn Dispatcher.pickup_time(self, shift: Shift, party: Size, cab: Size) -> Cost? {
-  if not shift.cabs[cab].room().holds(shift.parties[party].room()) { return none }
-  shift.travel[@stands[cab].place][shift.parties[party].pickup]
+fn Dispatcher.pickup_row(self, shift: Shift, party: Size, cabs: [Size]) -> List<Cost?> {
+  proved require @knows_cabs(shift), party < shift.parties.size
+  proved require every cab in cabs { cab < shift.cabs.size }
+  claim is_pickup_row(shift, @rides, party, cabs, result)
+  claim never panics
+
+  need = need_of(shift, party)
+  pickup = shift.parties[party].pickup
+  cabs.map(cab => {
+    if need.is_met_by(shift, cab) { some(shift.travel[@stands[cab].place][pickup]) } else { none }
+  })
 }
 
 fn Dispatcher.ride_for(self, shift: Shift, party: Size, cab: Size, now: Int) -> Ride {

@@ -65,6 +65,22 @@ spec fn has_every_match(
   }
 }
 
+spec fn is_pickup_row(
+  shift: Shift,
+  earlier: [Ride],
+  party: Size,
+  cabs: [Size],
+  row: [Cost?],
+) -> Bool {
+  row.size == cabs.size and every column, cab in cabs {
+    match row[column] {
+      some(cost) => rules.may_carry(shift, cab, party)
+        and cost == rules.time_to_reach(shift, earlier, cab, party)
+      none => not rules.may_carry(shift, cab, party)
+    }
+  }
+}
+
 spec fn has_pickup_times(
   shift: Shift,
   earlier: [Ride],
@@ -72,15 +88,9 @@ spec fn has_pickup_times(
   cabs: [Size],
   costs: Costs,
 ) -> Bool {
-  costs.rows.size == parties.size and costs.cab_count == cabs.size and every row, party in parties {
-    every column, cab in cabs {
-      match costs.rows[row][column] {
-        some(cost) => rules.may_carry(shift, cab, party)
-          and cost == rules.time_to_reach(shift, earlier, cab, party)
-        none => not rules.may_carry(shift, cab, party)
-      }
-    }
-  }
+  costs.rows.size == parties.size
+    and costs.cab_count == cabs.size
+    and every row, party in parties { is_pickup_row(shift, earlier, party, cabs, costs.rows[row]) }
 }
 
 // The list has the row of each overdue party, highest first.
