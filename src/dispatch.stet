@@ -242,7 +242,7 @@ fn Dispatcher.contenders(self, shift: Shift, queue: [Size], cabs: [Size], now: I
   var parties = @best_for(shift, cabs[0], queue, cabs.size, now)
 
   // Overdue parties rank the same for every cab.
-  if parties.all(party => shift.overdue_by(party, now) is not none) {
+  if parties.all(party => shift.overdue_since(party, now) is not none) {
     prove every cab in cabs {
       leaves_out_the_outdone(shift, @rides, now, cab, queue, parties)
     } by {
@@ -264,8 +264,16 @@ fn Dispatcher.contenders(self, shift: Shift, queue: [Size], cabs: [Size], now: I
   parties
 }
 
-// Returns the first so many that the cab would go to, by rank, then time to the pickup, and then
-// order of call.
+// A party's place in line for one cab. The fields are compared in turn, and the least goes first.
+data Precedence {
+  overdue_since: Int = Int.max_value(),  // A party that isn't overdue comes after all that are.
+  drive: Seconds = 0,                    // This only counts for a party that isn't overdue.
+  party: Size,                           // Parties are numbered in order of call.
+}
+
+Precedence is Ordered
+
+// Returns the first so many parties that the cab would go to.
 fn Dispatcher.best_for(
   self,
   shift: Shift,
@@ -280,34 +288,37 @@ fn Dispatcher.best_for(
   claim never panics
 
   drives = shift.travel[@stands[cab].place]
-  var best = List<(Int, Size)>()
+  var best = List<Precedence>()
+  var cutoff: Precedence? = none  // This is the last of the best, once there are enough.
   for at, party in queue {
-    invariant best.size == min(at, count)
+    invariant best.size == min(at, count) and cutoff == best.get(count - 1)
     invariant every i in 0..best.size {
       every j in 0..i { best[j] < best[i] }
     }
 
-    invariant every key in best {
-      queue[..at].has(key.1) and key.0 == standing(shift, @rides, now, cab, key.1)
+    invariant every kept in best {
+      queue[..at].has(kept.party) and is_precedence(shift, @rides, now, cab, kept)
     }
 
     invariant every other in queue[..at] {
-      (any key in best { key.1 == other })
-        or (best.size == count and goes_before(shift, @rides, now, cab, best[count - 1].1, other))
+      (any kept in best { kept.party == other })
+        or (best.size == count
+          and goes_before(shift, @rides, now, cab, best[count - 1].party, other))
     }
 
-    key = match shift.overdue_by(party, now) {
-      some(seconds) => (-1 - seconds, party)
-      none => (Int(drives[shift.parties[party].pickup]), party)
+    precedence = match shift.overdue_since(party, now) {
+      some(overdue_since) => Precedence { overdue_since, party }
+      none => Precedence { drive: drives[shift.parties[party].pickup], party }
     }
 
-    prove key.0 == standing(shift, @rides, now, cab, party)
-    if best.size == count and best[count - 1] < key { continue }
-    best.insert(best.partition_point(other => other < key), key)
+    prove is_precedence(shift, @rides, now, cab, precedence)
+    if cutoff is some(last) and last < precedence { continue }
+    best.insert(best.partition_point(kept => kept < precedence), precedence)
     best.truncate(count)
+    cutoff = best.get(count - 1)
   }
 
-  best.map(key => key.1)
+  best.map(kept => kept.party)
 }
 
 // Returns where the overdue parties are in `parties`, by when they fell due and then in that order.
@@ -319,7 +330,7 @@ fn rank_overdue(shift: Shift, parties: [Size], now: Int) -> List<Size> {
   for row, party in parties {
     invariant keys.all_distinct(key => key.1)
     invariant every key in keys {
-      key.1 < row and rules.due_at(shift, parties[key.1]) == now + key.0 and key.0 <= 0
+      key.1 < row and rules.due_at(shift, parties[key.1]) == key.0 and key.0 <= now
     }
 
     invariant every done in 0..row {
@@ -328,7 +339,7 @@ fn rank_overdue(shift: Shift, parties: [Size], now: Int) -> List<Size> {
       }
     }
 
-    if shift.overdue_by(party, now) is some(seconds) { keys.push((-seconds, row)) }
+    if shift.overdue_since(party, now) is some(due) { keys.push((due, row)) }
   }
 
   keys.sort()

@@ -17,13 +17,6 @@ spec fn share_cabs(shift: Shift, earlier: [Ride], now: Int, queue: [Size], cabs:
   }
 }
 
-// The lower this is, the better the party's claim to the cab. It's negative if the party is
-// overdue.
-spec fn standing(shift: Shift, earlier: [Ride], now: Int, cab: Int, party: Int) -> Int {
-  if rules.due_at(shift, party) is some(due) and due <= now { return due - now - 1 }
-  rules.time_to_reach(shift, earlier, cab, party)
-}
-
 // The tick's steps would give the cab to this party rather than to the other.
 spec fn goes_before(
   shift: Shift,
@@ -33,9 +26,26 @@ spec fn goes_before(
   party: Int,
   other: Int,
 ) -> Bool {
-  mine = standing(shift, earlier, now, cab, party)
-  theirs = standing(shift, earlier, now, cab, other)
+  if rules.is_overdue(shift, other, now) { return rules.outranks(shift, party, other) }
+  if rules.is_overdue(shift, party, now) { return true }
+  mine = rules.time_to_reach(shift, earlier, cab, party)
+  theirs = rules.time_to_reach(shift, earlier, cab, other)
   mine < theirs or (mine == theirs and party < other)
+}
+
+spec fn is_precedence(
+  shift: Shift,
+  earlier: [Ride],
+  now: Int,
+  cab: Int,
+  precedence: Precedence,
+) -> Bool {
+  if rules.is_overdue(shift, precedence.party, now) {
+    rules.due_at(shift, precedence.party) == precedence.overdue_since and precedence.drive == 0
+  } else {
+    precedence.overdue_since == Int.max_value()
+      and precedence.drive == rules.time_to_reach(shift, earlier, cab, precedence.party)
+  }
 }
 
 // These parties go before all the rest of the queue.

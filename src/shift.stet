@@ -45,13 +45,19 @@ pub data Shift {
     },
     every i in 1..parties.size { parties[i - 1].called <= parties[i].called }
 
-// Returns the time since the party fell due, or none if it isn't overdue.
-pub fn Shift.overdue_by(self, party: Size, now: Int) -> Int? {
+// Returns the time at which the party fell due, or none if it isn't overdue. The earlier that is,
+// the higher the party ranks.
+pub fn Shift.overdue_since(self, party: Size, now: Int) -> Int? {
   request = @parties[party]
   wheelchair_limit = if request.wheelchairs > 0 { @limits.wheelchair } else { none }
   limit = try (request.overdue_after else wheelchair_limit else @limits.general)
   due = Int(request.called) + limit
-  if now >= due { now - due } else { none }
+  if now >= due { due } else { none }
+}
+
+// Returns how long ago the party fell due, or none if it isn't overdue.
+pub fn Shift.overdue_by(self, party: Size, now: Int) -> Int? {
+  now - try @overdue_since(party, now)
 }
 
 // A limit option or the column of limits was given, even if it applies to nobody.
