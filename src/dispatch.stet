@@ -229,7 +229,7 @@ fn Dispatcher.cabs_for(
 // Returns those in the queue who might get one of its cabs, perhaps with repeats. Each of n cabs
 // only needs its n best parties, since the other cabs always leave it one of them.
 fn Dispatcher.contenders(self, shift: Shift, queue: [Size], cabs: [Size], now: Int) -> List<Size> {
-  proved require @knows_cabs(shift), is_rising(queue), not cabs.is_empty()
+  proved require @knows_cabs(shift), is_rising(queue)
   proved require share_cabs(shift, @rides, now, queue, cabs)
   claim every party in result { queue.has(party) }
   claim every cab in cabs {
@@ -238,30 +238,42 @@ fn Dispatcher.contenders(self, shift: Shift, queue: [Size], cabs: [Size], now: I
 
   claim never panics
 
-  if queue.size <= cabs.size { return queue }
-  var parties = @best_for(shift, cabs[0], queue, cabs.size, now)
+  if not is_worth_trimming(shift, queue, cabs.size, now) { return queue }
 
-  // Overdue parties rank the same for every cab.
-  if parties.all(party => shift.overdue_since(party, now) is not none) {
-    prove every cab in cabs {
-      leaves_out_the_outdone(shift, @rides, now, cab, queue, parties)
-    } by {
-      the_best_outdo_the_rest(shift, @rides, now, queue, cabs, cab, parties)
+  var parties = List<Size>()
+  for at, cab in cabs {
+    invariant every party in parties { queue.has(party) }
+    invariant every done in cabs[..at] {
+      leaves_out_the_outdone(shift, @rides, now, done, queue, parties)
     }
 
-    return parties
-  }
-
-  // If the cabs' lists could cover the queue, they aren't worth making.
-  if queue.size / cabs.size < cabs.size { return queue }
-  proof the_best_outdo_the_rest(shift, @rides, now, queue, cabs, cabs[0], parties)
-  for at in 1..cabs.size {
-    best = @best_for(shift, cabs[at], queue, cabs.size, now)
-    proof the_best_outdo_the_rest(shift, @rides, now, queue, cabs, cabs[at], best)
+    best = @best_for(shift, cab, queue, cabs.size, now)
+    proof the_best_outdo_the_rest(shift, @rides, now, queue, cabs, cab, best)
     parties.append(best)
+
+    // Overdue parties rank the same for every cab, so the other cabs would only repeat this list.
+    if best.all(party => shift.overdue_since(party, now) is not none) {
+      prove every other in cabs {
+        leaves_out_the_outdone(shift, @rides, now, other, queue, best)
+      } by {
+        the_best_outdo_the_rest(shift, @rides, now, queue, cabs, other, best)
+      }
+
+      break
+    }
   }
 
   parties
+}
+
+// The n cabs' lists can hold n × n parties between them, so they may cover any queue that's
+// shorter. But if n parties are overdue, every list has just the same n.
+fn is_worth_trimming(shift: Shift, queue: [Size], cab_count: Size, now: Int) -> Bool {
+  proved require every party in queue { party < shift.parties.size }
+  claim if result { queue.size >= cab_count }
+
+  queue.size >= i128(cab_count) * cab_count
+    or queue.count(party => shift.overdue_since(party, now) is not none) >= cab_count
 }
 
 // A party's place in line for one cab. The fields are compared in turn, and the least goes first.
