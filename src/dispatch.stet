@@ -1,8 +1,9 @@
 // Replays a shift, one tick at a time.
 part dispatch_proofs, queue_proofs
 
-import ./plans { Cost, Costs, Pair }
+import ./plans { Cost, Costs, Pair, is_rising }
 import ./priority
+import ./queues { Need, Queues, meets, need_of }
 import ./rules
 import ./shift { Place, Room, Seconds, Shift }
 
@@ -16,34 +17,10 @@ pub data Ride { party: Size, cab: Size, origin: Place, sent: Int, picked_up: Int
 // A cab is at `place` from the time `since`, and is busy until then.
 type Stand { place: Place, since: Int }
 
-// A party waits for just one cab, or for any with this much room.
-type Need = cab(Size) | room(Room)
-
-fn need_of(shift: Shift, party: Size) -> Need {
-  proved require party < shift.parties.size
-  claim every cab: Size {
-    meets(shift, cab, result) == rules.may_carry(shift, cab, party)
-  }
-
-  if shift.promised_cab(party) is some(cab) { return :cab(cab) }
-  :room(shift.parties[party].room())
-}
-
-fn Need.is_met_by(self, shift: Shift, cab: Size) -> Bool {
-  proved require cab < shift.cabs.size
-  claim result == meets(shift, cab, self)
-
-  match self {
-    :cab(own) => cab == own
-    :room(least) => shift.cabs[cab].room().holds(least)
-  }
-}
-
 type Dispatcher {
   rides: List<Ride> = [],
   stands: List<Stand>,  // by cab
-  calls_taken: Size = 0,
-  queues: Map<Need, List<Size>> = Map(),  // the waiting parties, in order of call
+  queues: Queues,
 }
 
 // Returns the shift's rides, in order of tick and then of call.
@@ -68,12 +45,14 @@ pub fn replay(shift: Shift, step: Step) -> List<Ride> {
 
   var dispatcher = Dispatcher {
     stands: shift.cabs.map(cab => Stand { place: cab.start, since: 0 }),
+    queues: Queues.new(),
   }
 
   var now = 0
   loop {
     // The state is what the rides so far imply.
-    invariant dispatcher.knows_cabs(shift) and dispatcher.knows_parties(shift)
+    invariant dispatcher.knows_cabs(shift)
+      and dispatcher.queues.knows_parties(shift, dispatcher.rides)
 
     // Those rides are right for every tick before this one.
     invariant rules.is_tick(now, step) and is_right_before(shift, step, dispatcher.rides, now)
@@ -86,7 +65,7 @@ pub fn replay(shift: Shift, step: Step) -> List<Ride> {
     decreases horizon(shift.parties.size) + step - now
 
     proof no_more_rides_than_parties(shift, dispatcher.rides)
-    dispatcher.take_calls(shift, now)
+    dispatcher.queues.take_calls(shift, now, proof_only(dispatcher.rides))
     round = dispatcher.best_round(shift, now)
     if not round.is_empty() {
       proof round_extends_replay(shift, step, dispatcher.rides, now, round)
@@ -105,20 +84,10 @@ pub fn replay(shift: Shift, step: Step) -> List<Ride> {
   }
 }
 
-fn Dispatcher.take_calls(edit self, shift: Shift, now: Int) {
-  proved require @knows_parties(shift), @has_no_call_after(shift, now)
-  claim @knows_parties(shift) and @has_no_call_after(shift, now) and @has_every_call(shift, now)
-
-  while @calls_taken < shift.parties.size and shift.parties[@calls_taken].called <= now {
-    @queues.get_or_insert(need_of(shift, @calls_taken), []).push(@calls_taken)
-    @calls_taken += 1
-  }
-}
-
 // Matches the waiting parties to the free cabs.
 fn Dispatcher.best_round(self, shift: Shift, now: Int) -> List<Ride> {
-  proved require @knows_cabs(shift), @knows_parties(shift)
-  proved require @has_no_call_after(shift, now), @has_every_call(shift, now)
+  proved require @knows_cabs(shift), @queues.knows_parties(shift, @rides)
+  proved require @queues.is_up_to_date(shift, now)
   proved require now + 2 * Seconds.max_value() <= Int.max_value()
   claim rules.is_best_round(shift, @rides, now, result) and rules.is_in_order(shift, result)
   claim never panics
@@ -142,8 +111,8 @@ fn Dispatcher.best_round(self, shift: Shift, now: Int) -> List<Ride> {
 // or one kind, while hundreds of others stand idle, so it leaves out those that can't be in the
 // best plan.
 fn Dispatcher.shortlist(self, shift: Shift, now: Int) -> (List<Size>, List<Size>) {
-  proved require @knows_cabs(shift), @knows_parties(shift)
-  proved require @has_no_call_after(shift, now), @has_every_call(shift, now)
+  proved require @knows_cabs(shift), @queues.knows_parties(shift, @rides)
+  proved require @queues.is_up_to_date(shift, now)
   claim is_rising(result.0)
     and every party in result.0 { rules.is_waiting(shift, @rides, party, now) }
   claim is_rising(result.1) and every cab in result.1 { @is_free(cab, now) }
@@ -154,7 +123,7 @@ fn Dispatcher.shortlist(self, shift: Shift, now: Int) -> (List<Size>, List<Size>
   free = @free_cabs(now)
   rooms = rooms_of(shift, free)
   var parties = List<Size>(), is_wanted = List.filled(shift.cabs.size, false)
-  for need, queue in @queues {
+  for need, queue in @queues.by_need {
     invariant is_wanted.size == shift.cabs.size
     invariant every party in parties { rules.is_waiting(shift, @rides, party, now) }
     invariant every party: Size {
@@ -359,13 +328,15 @@ fn rank_overdue(shift: Shift, parties: [Size], now: Int) -> List<Size> {
 }
 
 fn Dispatcher.send(edit self, shift: Shift, now: Int, round: [Ride]) {
-  proved require @knows_cabs(shift), @knows_parties(shift), @has_every_call(shift, now)
+  proved require @knows_cabs(shift),
+    @queues.knows_parties(shift, @rides),
+    @queues.is_up_to_date(shift, now)
   proved require rules.is_round(shift, @rides, now, round)
   claim @rides == old @rides + round
-  claim @knows_cabs(shift) and @knows_parties(shift)
+  claim @knows_cabs(shift) and @queues.knows_parties(shift, @rides)
 
   for at, ride in round {
-    invariant @rides == old @rides + round[..at] and @knows_parties(shift)
+    invariant @rides == old @rides + round[..at] and @queues.knows_parties(shift, @rides)
     invariant every later in round[at..] {
       later.cab < @stands.size and @stands[later.cab].since <= now
     }
@@ -375,28 +346,9 @@ fn Dispatcher.send(edit self, shift: Shift, now: Int, round: [Ride]) {
       since: ride.dropped_off,
     }
 
-    leave_queue(edit @queues, need_of(shift, ride.party), ride.party)
+    @queues.leave(need_of(shift, ride.party), ride.party)
     @rides.push(ride)
   }
-}
-
-// An empty queue is dropped, so that later ticks needn't look at it.
-fn leave_queue(edit queues: Map<Need, List<Size>>, need: Need, party: Size) {
-  proved require queues.get(need) is some(queue) and is_rising(queue) and queue.has(party)
-  claim every other: Need {
-    if other != need { queues.get(other) == (old queues).get(other) }
-  }
-
-  claim if queues.get(need) is some(queue) { is_rising(queue) and not queue.is_empty() }
-  claim every other: Size {
-    is_queued(queues, need, other) == (other != party and is_queued(old queues, need, other))
-  }
-
-  claim never panics
-
-  edit queue = queues.get(need) else panic("a waiting party has a queue")
-  _ = queue.remove(queue.partition_point(other => other < party))
-  if queue.is_empty() { _ = queues.swap_remove(need) }
 }
 
 fn Dispatcher.free_cabs(self, now: Int) -> List<Size> {
@@ -446,12 +398,12 @@ fn Dispatcher.ride_for(self, shift: Shift, party: Size, cab: Size, now: Int) -> 
 
 // Returns the time of the next call or drop-off, if there is one.
 fn Dispatcher.next_event(self, shift: Shift, now: Int) -> Int? {
-  proved require @knows_cabs(shift), @has_no_call_after(shift, now), @has_every_call(shift, now)
+  proved require @knows_cabs(shift), @queues.is_up_to_date(shift, now)
   proved require is_within_horizon(@rides)
   claim if result is some(event) { now < event <= horizon(@rides.size) }
   claim is_quiet(shift, @rides, now, result)
 
   var times = @stands.map(stand => stand.since).filter(since => since > now)
-  if shift.parties.get(@calls_taken) is some(party) { times.push(party.called) }
+  if @queues.next_call(shift) is some(called) { times.push(called) }
   times.min()
 }

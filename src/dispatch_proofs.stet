@@ -1,12 +1,6 @@
 // How the Dispatcher's state relates to rules.stet, and the lemmas behind its claims.
 part of dispatch
 
-spec fn is_rising(numbers: [Size]) -> Bool {
-  every i in 0..numbers.size {
-    every j in 0..i { numbers[j] < numbers[i] }
-  }
-}
-
 spec fn Dispatcher.knows_cabs(self, shift: Shift) -> Bool {
   @stands.size == shift.cabs.size and every cab, stand in @stands {
     stand.place == rules.place_of(shift, @rides, cab)
@@ -16,38 +10,6 @@ spec fn Dispatcher.knows_cabs(self, shift: Shift) -> Bool {
 
 spec fn Dispatcher.is_free(self, cab: Size, now: Int) -> Bool {
   cab < @stands.size and @stands[cab].since <= now
-}
-
-spec fn is_queued(queues: Map<Need, List<Size>>, need: Need, party: Size) -> Bool {
-  queues.get(need) is some(queue) and queue.has(party)
-}
-
-// Whoever has called and hasn't been served is in the queue for its need, and nobody else is.
-spec fn Dispatcher.knows_parties(self, shift: Shift) -> Bool {
-  @calls_taken <= shift.parties.size
-    and (every ride in @rides { ride.party < @calls_taken })
-    and (every party in 0..@calls_taken {
-      rules.is_served(@rides, party) or is_queued(@queues, need_of(shift, party), party)
-    })
-    and every need, queue in @queues {
-      not queue.is_empty() and is_rising(queue) and every party in queue {
-        party < @calls_taken
-          and not rules.is_served(@rides, party)
-          and need_of(shift, party) == need
-      }
-    }
-}
-
-spec fn Dispatcher.has_no_call_after(self, shift: Shift, now: Int) -> Bool {
-  every at, party in shift.parties {
-    if at < @calls_taken { party.called <= now }
-  }
-}
-
-spec fn Dispatcher.has_every_call(self, shift: Shift, now: Int) -> Bool {
-  every at, party in shift.parties {
-    if party.called <= now { at < @calls_taken }
-  }
 }
 
 // The list of cabs has each one that could be sent to one of the parties now.

@@ -86,6 +86,12 @@ pub proof fn covering_counts(plan: [Pair], other: [Pair], is_in_group: fn(Size) 
   pigeonhole(mine, pair => pair.party, theirs)
 }
 
+pub spec fn is_rising(numbers: [Size]) -> Bool {
+  every i in 0..numbers.size {
+    every j in 0..i { numbers[j] < numbers[i] }
+  }
+}
+
 pub spec fn is_in_order(plan: [Pair]) -> Bool {
   every i in 0..plan.size {
     every j in 0..i { plan[j].party < plan[i].party }

@@ -1,13 +1,6 @@
 // Shows that a tick loses nothing by considering only the best few of each queue.
 part of dispatch
 
-spec fn meets(shift: Shift, cab: Size, need: Need) -> Bool {
-  cab < shift.cabs.size and match need {
-    :cab(own) => cab == own
-    :room(least) => shift.cabs[cab].room().holds(least)
-  }
-}
-
 // Each party in the queue could be sent any of these cabs now, and no other.
 spec fn share_cabs(shift: Shift, earlier: [Ride], now: Int, queue: [Size], cabs: [Size]) -> Bool {
   (every cab in cabs { cab < shift.cabs.size }) and every party in queue {
