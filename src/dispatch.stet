@@ -1,6 +1,7 @@
 // Replays a shift, one tick at a time.
 part dispatch_proofs, queue_proofs
 
+import ./fleet { Fleet }
 import ./plans { Cost, Costs, Pair, is_rising }
 import ./priority
 import ./queues { Need, Queues, meets, need_of }
@@ -14,14 +15,7 @@ pub type Step = Seconds where it >= 1
 // `sent`. Times are in seconds since the midnight before the shift.
 pub data Ride { party: Size, cab: Size, origin: Place, sent: Int, picked_up: Int, dropped_off: Int }
 
-// A cab is at `place` from the time `since`, and is busy until then.
-type Stand { place: Place, since: Int }
-
-type Dispatcher {
-  rides: List<Ride> = [],
-  stands: List<Stand>,  // by cab
-  queues: Queues,
-}
+type Dispatcher { fleet: Fleet, queues: Queues }
 
 // Returns the shift's rides, in order of tick and then of call.
 pub fn replay(shift: Shift, step: Step) -> List<Ride> {
@@ -43,33 +37,30 @@ pub fn replay(shift: Shift, step: Step) -> List<Ride> {
   claim rules.nothing_is_double_booked(result) and rules.nobody_is_forgotten(shift, result)
   claim rules.nobody_is_passed_over(shift, result) and rules.nobody_is_handed_over(shift, result)
 
-  var dispatcher = Dispatcher {
-    stands: shift.cabs.map(cab => Stand { place: cab.start, since: 0 }),
-    queues: Queues.new(),
-  }
-
+  var dispatcher = Dispatcher { fleet: Fleet.new(shift), queues: Queues.new() }
   var now = 0
   loop {
     // The state is what the rides so far imply.
-    invariant dispatcher.knows_cabs(shift)
-      and dispatcher.queues.knows_parties(shift, dispatcher.rides)
+    invariant dispatcher.fleet.knows_cabs(shift)
+      and dispatcher.queues.knows_parties(shift, dispatcher.fleet.rides)
 
     // Those rides are right for every tick before this one.
-    invariant rules.is_tick(now, step) and is_right_before(shift, step, dispatcher.rides, now)
+    invariant rules.is_tick(now, step) and is_right_before(shift, step, dispatcher.fleet.rides, now)
 
     // Each round is in order of call, and is sent after all the rides before it.
-    invariant rules.is_in_order(shift, dispatcher.rides)
+    invariant rules.is_in_order(shift, dispatcher.fleet.rides)
 
     // Time only moves on, and each ride takes it a limited way.
-    invariant is_within_horizon(dispatcher.rides) and now <= horizon(dispatcher.rides.size) + step
+    invariant is_within_horizon(dispatcher.fleet.rides)
+      and now <= horizon(dispatcher.fleet.rides.size) + step
     decreases horizon(shift.parties.size) + step - now
 
-    proof no_more_rides_than_parties(shift, dispatcher.rides)
-    dispatcher.queues.take_calls(shift, now, proof_only(dispatcher.rides))
+    proof no_more_rides_than_parties(shift, dispatcher.fleet.rides)
+    dispatcher.queues.take_calls(shift, now, proof_only(dispatcher.fleet.rides))
     round = dispatcher.best_round(shift, now)
     if not round.is_empty() {
-      proof round_extends_replay(shift, step, dispatcher.rides, now, round)
-      proof round_does_no_harm(shift, dispatcher.rides, now, round)
+      proof round_extends_replay(shift, step, dispatcher.fleet.rides, now, round)
+      proof round_does_no_harm(shift, dispatcher.fleet.rides, now, round)
       dispatcher.send(shift, now, round)
       now += step
       continue
@@ -77,19 +68,19 @@ pub fn replay(shift: Shift, step: Step) -> List<Ride> {
 
     // Until somebody calls or is dropped off, each tick would find what this one did.
     event = dispatcher.next_event(shift, now)
-    proof quiet_ticks_are_right(shift, step, dispatcher.rides, now, event)
-    proof if event is none { last_tick_leaves_nobody(shift, dispatcher.rides, now) }
-    proof best_rounds_pass_nobody_over(shift, step, dispatcher.rides, now)
-    now = (event else return dispatcher.rides).round_up(step)
+    proof quiet_ticks_are_right(shift, step, dispatcher.fleet.rides, now, event)
+    proof if event is none { last_tick_leaves_nobody(shift, dispatcher.fleet.rides, now) }
+    proof best_rounds_pass_nobody_over(shift, step, dispatcher.fleet.rides, now)
+    now = (event else return dispatcher.fleet.rides).round_up(step)
   }
 }
 
 // Matches the waiting parties to the free cabs.
 fn Dispatcher.best_round(self, shift: Shift, now: Int) -> List<Ride> {
-  proved require @knows_cabs(shift), @queues.knows_parties(shift, @rides)
+  proved require @fleet.knows_cabs(shift), @queues.knows_parties(shift, @fleet.rides)
   proved require @queues.is_up_to_date(shift, now)
   proved require now + 2 * Seconds.max_value() <= Int.max_value()
-  claim rules.is_best_round(shift, @rides, now, result) and rules.is_in_order(shift, result)
+  claim rules.is_best_round(shift, @fleet.rides, now, result) and rules.is_in_order(shift, result)
   claim never panics
 
   (parties, cabs) = @shortlist(shift, now)
@@ -99,11 +90,11 @@ fn Dispatcher.best_round(self, shift: Shift, now: Int) -> List<Ride> {
   spec times = costs
   ranked = rank_overdue(shift, parties, now)
   plan = priority.best_plan(costs, ranked)
-  round = plan.map(pair => @ride_for(shift, parties[pair.party], cabs[pair.cab], now))
+  round = plan.map(pair => @fleet.ride_for(shift, parties[pair.party], cabs[pair.cab], now))
   proof best_plan_beats_listed_options(
-    shift, @rides, now, parties, cabs, times, ranked, plan, round,
+    shift, @fleet.rides, now, parties, cabs, times, ranked, plan, round,
   )
-  proof contenders_are_enough(shift, @rides, now, parties, round)
+  proof contenders_are_enough(shift, @fleet.rides, now, parties, round)
   round
 }
 
@@ -111,32 +102,34 @@ fn Dispatcher.best_round(self, shift: Shift, now: Int) -> List<Ride> {
 // or one kind, while hundreds of others stand idle, so it leaves out those that can't be in the
 // best plan.
 fn Dispatcher.shortlist(self, shift: Shift, now: Int) -> (List<Size>, List<Size>) {
-  proved require @knows_cabs(shift), @queues.knows_parties(shift, @rides)
+  proved require @fleet.knows_cabs(shift), @queues.knows_parties(shift, @fleet.rides)
   proved require @queues.is_up_to_date(shift, now)
   claim is_rising(result.0)
-    and every party in result.0 { rules.is_waiting(shift, @rides, party, now) }
-  claim is_rising(result.1) and every cab in result.1 { @is_free(cab, now) }
-  claim has_every_contender(shift, @rides, now, result.0)
-  claim has_every_match(shift, @rides, now, result.0, result.1)
+    and every party in result.0 { rules.is_waiting(shift, @fleet.rides, party, now) }
+  claim is_rising(result.1) and every cab in result.1 { @fleet.is_free(cab, now) }
+  claim has_every_contender(shift, @fleet.rides, now, result.0)
+  claim has_every_match(shift, @fleet.rides, now, result.0, result.1)
   claim never panics
 
-  free = @free_cabs(now)
+  free = @fleet.free_cabs(now)
   rooms = rooms_of(shift, free)
   var parties = List<Size>(), is_wanted = List.filled(shift.cabs.size, false)
   for need, queue in @queues.by_need {
     invariant is_wanted.size == shift.cabs.size
-    invariant every party in parties { rules.is_waiting(shift, @rides, party, now) }
+    invariant every party in parties { rules.is_waiting(shift, @fleet.rides, party, now) }
     invariant every party: Size {
       every cab: Size {
-        if rules.may_send(shift, @rides, now, cab, party) and not _rest.has(need_of(shift, party)) {
-          is_wanted[cab] and (parties.has(party) or is_outdone(shift, @rides, now, cab, party))
+        if rules.may_send(shift, @fleet.rides, now, cab, party)
+            and not _rest.has(need_of(shift, party)) {
+          is_wanted[cab]
+            and (parties.has(party) or is_outdone(shift, @fleet.rides, now, cab, party))
         }
       }
     }
 
     cabs = @cabs_for(shift, need, free, rooms, now)
     if cabs.is_empty() { continue }
-    prove share_cabs(shift, @rides, now, queue, cabs)
+    prove share_cabs(shift, @fleet.rides, now, queue, cabs)
     parties.append(@contenders(shift, queue, cabs, now))
     mark(cabs, edit is_wanted)
   }
@@ -180,15 +173,16 @@ fn Dispatcher.cabs_for(
   rooms: [Room],
   now: Int,
 ) -> List<Size> {
-  proved require @stands.size == shift.cabs.size, if need is :cab(cab) { cab < shift.cabs.size }
-  proved require every cab: Size { free.has(cab) == @is_free(cab, now) }
+  proved require @fleet.stands.size == shift.cabs.size,
+    if need is :cab(cab) { cab < shift.cabs.size }
+  proved require every cab: Size { free.has(cab) == @fleet.is_free(cab, now) }
   proved require every cab in free { cab < shift.cabs.size and rooms.has(shift.cabs[cab].room()) }
   claim every cab: Size {
-    result.has(cab) == (@is_free(cab, now) and meets(shift, cab, need))
+    result.has(cab) == (@fleet.is_free(cab, now) and meets(shift, cab, need))
   }
 
   match need {
-    :cab(cab) if @stands[cab].since <= now => [cab]
+    :cab(cab) if @fleet.stands[cab].since <= now => [cab]
     :room(least) if rooms.any(room => room.holds(least)) =>
       free.filter(cab => need.is_met_by(shift, cab))
     else => []
@@ -198,11 +192,11 @@ fn Dispatcher.cabs_for(
 // Returns those in the queue who might get one of its cabs, perhaps with repeats. Each of n cabs
 // only needs its n best parties, since the other cabs always leave it one of them.
 fn Dispatcher.contenders(self, shift: Shift, queue: [Size], cabs: [Size], now: Int) -> List<Size> {
-  proved require @knows_cabs(shift), is_rising(queue)
-  proved require share_cabs(shift, @rides, now, queue, cabs)
+  proved require @fleet.knows_cabs(shift), is_rising(queue)
+  proved require share_cabs(shift, @fleet.rides, now, queue, cabs)
   claim every party in result { queue.has(party) }
   claim every cab in cabs {
-    leaves_out_the_outdone(shift, @rides, now, cab, queue, result)
+    leaves_out_the_outdone(shift, @fleet.rides, now, cab, queue, result)
   }
 
   claim never panics
@@ -213,19 +207,19 @@ fn Dispatcher.contenders(self, shift: Shift, queue: [Size], cabs: [Size], now: I
   for at, cab in cabs {
     invariant every party in parties { queue.has(party) }
     invariant every done in cabs[..at] {
-      leaves_out_the_outdone(shift, @rides, now, done, queue, parties)
+      leaves_out_the_outdone(shift, @fleet.rides, now, done, queue, parties)
     }
 
     best = @best_for(shift, cab, queue, cabs.size, now)
-    proof the_best_outdo_the_rest(shift, @rides, now, queue, cabs, cab, best)
+    proof the_best_outdo_the_rest(shift, @fleet.rides, now, queue, cabs, cab, best)
     parties.append(best)
 
     // Overdue parties rank the same for every cab, so the other cabs would only repeat this list.
     if best.all(party => shift.overdue_since(party, now) is not none) {
       prove every other in cabs {
-        leaves_out_the_outdone(shift, @rides, now, other, queue, best)
+        leaves_out_the_outdone(shift, @fleet.rides, now, other, queue, best)
       } by {
-        the_best_outdo_the_rest(shift, @rides, now, queue, cabs, other, best)
+        the_best_outdo_the_rest(shift, @fleet.rides, now, queue, cabs, other, best)
       }
 
       break
@@ -263,12 +257,12 @@ fn Dispatcher.best_for(
   count: Size,
   now: Int,
 ) -> List<Size> {
-  proved require @knows_cabs(shift), cab < shift.cabs.size, 1 <= count <= queue.size
+  proved require @fleet.knows_cabs(shift), cab < shift.cabs.size, 1 <= count <= queue.size
   proved require is_rising(queue), every party in queue { party < shift.parties.size }
-  claim result.size == count and are_best(shift, @rides, now, cab, queue, result)
+  claim result.size == count and are_best(shift, @fleet.rides, now, cab, queue, result)
   claim never panics
 
-  drives = shift.travel[@stands[cab].place]
+  drives = shift.travel[@fleet.stands[cab].place]
   var best = List<Precedence>()
   var cutoff: Precedence? = none  // This is the last of the best, once there are enough.
   for at, party in queue {
@@ -278,13 +272,13 @@ fn Dispatcher.best_for(
     }
 
     invariant every kept in best {
-      queue[..at].has(kept.party) and is_precedence(shift, @rides, now, cab, kept)
+      queue[..at].has(kept.party) and is_precedence(shift, @fleet.rides, now, cab, kept)
     }
 
     invariant every other in queue[..at] {
       (any kept in best { kept.party == other })
         or (best.size == count
-          and goes_before(shift, @rides, now, cab, best[count - 1].party, other))
+          and goes_before(shift, @fleet.rides, now, cab, best[count - 1].party, other))
     }
 
     precedence = match shift.overdue_since(party, now) {
@@ -292,7 +286,7 @@ fn Dispatcher.best_for(
       none => Precedence { drive: drives[shift.parties[party].pickup], party }
     }
 
-    prove is_precedence(shift, @rides, now, cab, precedence)
+    prove is_precedence(shift, @fleet.rides, now, cab, precedence)
     if cutoff is some(last) and last < precedence { continue }
     best.insert(best.partition_point(kept => kept < precedence), precedence)
     best.truncate(count)
@@ -328,47 +322,29 @@ fn rank_overdue(shift: Shift, parties: [Size], now: Int) -> List<Size> {
 }
 
 fn Dispatcher.send(edit self, shift: Shift, now: Int, round: [Ride]) {
-  proved require @knows_cabs(shift),
-    @queues.knows_parties(shift, @rides),
+  proved require @fleet.knows_cabs(shift),
+    @queues.knows_parties(shift, @fleet.rides),
     @queues.is_up_to_date(shift, now)
-  proved require rules.is_round(shift, @rides, now, round)
-  claim @rides == old @rides + round
-  claim @knows_cabs(shift) and @queues.knows_parties(shift, @rides)
+  proved require rules.is_round(shift, @fleet.rides, now, round)
+  claim @fleet.rides == old @fleet.rides + round
+  claim @fleet.knows_cabs(shift) and @queues.knows_parties(shift, @fleet.rides)
 
   for at, ride in round {
-    invariant @rides == old @rides + round[..at] and @queues.knows_parties(shift, @rides)
-    invariant every later in round[at..] {
-      later.cab < @stands.size and @stands[later.cab].since <= now
-    }
-
-    @stands[ride.cab] = Stand {
-      place: shift.parties[ride.party].destination,
-      since: ride.dropped_off,
-    }
+    invariant @fleet.rides == old @fleet.rides + round[..at]
+      and @queues.knows_parties(shift, @fleet.rides)
+    invariant every later in round[at..] { @fleet.is_free(later.cab, now) }
 
     @queues.leave(need_of(shift, ride.party), ride.party)
-    @rides.push(ride)
+    @fleet.send(shift, ride)
   }
-}
-
-fn Dispatcher.free_cabs(self, now: Int) -> List<Size> {
-  claim is_rising(result)
-  claim every cab: Size { result.has(cab) == @is_free(cab, now) }
-
-  var free = List<Size>()
-  for cab, stand in @stands {
-    if stand.since <= now { free.push(cab) }
-  }
-
-  free
 }
 
 // Has a row for each of the parties, and a column for each of the cabs.
 fn Dispatcher.pickup_times(self, shift: Shift, parties: [Size], cabs: [Size]) -> Costs {
-  proved require @knows_cabs(shift), is_rising(parties)
+  proved require @fleet.knows_cabs(shift), is_rising(parties)
   proved require every party in parties { party < shift.parties.size }
   proved require every cab in cabs { cab < shift.cabs.size }
-  claim has_pickup_times(shift, @rides, parties, cabs, result)
+  claim has_pickup_times(shift, @fleet.rides, parties, cabs, result)
   claim never panics
 
   proof pigeonhole_in_range(parties, party => party, 0, shift.parties.size)
@@ -376,34 +352,30 @@ fn Dispatcher.pickup_times(self, shift: Shift, parties: [Size], cabs: [Size]) ->
 }
 
 fn Dispatcher.pickup_row(self, shift: Shift, party: Size, cabs: [Size]) -> List<Cost?> {
-  proved require @knows_cabs(shift), party < shift.parties.size
+  proved require @fleet.knows_cabs(shift), party < shift.parties.size
   proved require every cab in cabs { cab < shift.cabs.size }
-  claim is_pickup_row(shift, @rides, party, cabs, result)
+  claim is_pickup_row(shift, @fleet.rides, party, cabs, result)
   claim never panics
 
   need = need_of(shift, party)
   pickup = shift.parties[party].pickup
   cabs.map(cab => {
-    if need.is_met_by(shift, cab) { some(shift.travel[@stands[cab].place][pickup]) } else { none }
+    if need.is_met_by(shift, cab) {
+      some(shift.travel[@fleet.stands[cab].place][pickup])
+    } else {
+      none
+    }
   })
-}
-
-fn Dispatcher.ride_for(self, shift: Shift, party: Size, cab: Size, now: Int) -> Ride {
-  request = shift.parties[party]
-  origin = @stands[cab].place
-  picked_up = now + shift.travel[origin][request.pickup]
-  dropped_off = picked_up + shift.travel[request.pickup][request.destination]
-  Ride { party, cab, origin, sent: now, picked_up, dropped_off }
 }
 
 // Returns the time of the next call or drop-off, if there is one.
 fn Dispatcher.next_event(self, shift: Shift, now: Int) -> Int? {
-  proved require @knows_cabs(shift), @queues.is_up_to_date(shift, now)
-  proved require is_within_horizon(@rides)
-  claim if result is some(event) { now < event <= horizon(@rides.size) }
-  claim is_quiet(shift, @rides, now, result)
+  proved require @fleet.knows_cabs(shift), @queues.is_up_to_date(shift, now)
+  proved require is_within_horizon(@fleet.rides)
+  claim if result is some(event) { now < event <= horizon(@fleet.rides.size) }
+  claim is_quiet(shift, @fleet.rides, now, result)
 
-  var times = @stands.map(stand => stand.since).filter(since => since > now)
+  var times = @fleet.drop_offs_after(now)
   if @queues.next_call(shift) is some(called) { times.push(called) }
   times.min()
 }

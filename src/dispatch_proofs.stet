@@ -1,17 +1,6 @@
 // How the Dispatcher's state relates to rules.stet, and the lemmas behind its claims.
 part of dispatch
 
-spec fn Dispatcher.knows_cabs(self, shift: Shift) -> Bool {
-  @stands.size == shift.cabs.size and every cab, stand in @stands {
-    stand.place == rules.place_of(shift, @rides, cab)
-      and stand.since == rules.busy_until(@rides, cab)
-  }
-}
-
-spec fn Dispatcher.is_free(self, cab: Size, now: Int) -> Bool {
-  cab < @stands.size and @stands[cab].since <= now
-}
-
 // The list of cabs has each one that could be sent to one of the parties now.
 spec fn has_every_match(
   shift: Shift,
