@@ -1,21 +1,6 @@
 // How the Dispatcher's state relates to rules.stet, and the lemmas behind its claims.
 part of dispatch
 
-// The list of cabs has each one that could be sent to one of the parties now.
-spec fn has_every_match(
-  shift: Shift,
-  earlier: [Ride],
-  now: Int,
-  parties: [Size],
-  cabs: [Size],
-) -> Bool {
-  every party in parties {
-    every cab: Size {
-      if rules.may_send(shift, earlier, now, cab, party) { cabs.has(cab) }
-    }
-  }
-}
-
 spec fn is_pickup_row(
   shift: Shift,
   earlier: [Ride],
@@ -167,41 +152,6 @@ proof fn last_columns_are_last_cabs(
     every at, pair in other { cabs.get(pair.cab) == option[at].cab }
   require plans.spares_later_cabs(plan, other)
   claim rules.spares_later_cabs(round, option)
-}
-
-// Sending the earlier cab instead would be an option that's as good, and that sends no later one.
-proof fn no_earlier_cab_is_skipped(shift: Shift, earlier: [Ride], now: Int, round: [Ride]) {
-  require rules.is_round(shift, earlier, now, round),
-    rules.spares_last_cabs(shift, earlier, now, round)
-  require every option: List<Pair> {
-    if rules.is_option(shift, earlier, now, option) {
-      rules.is_no_worse(shift, earlier, now, round, option)
-    }
-  }
-
-  claim rules.favors_first_cabs(shift, earlier, now, round)
-
-  prove every at, ride in round {
-    every cab in 0..ride.cab {
-      if rules.may_send(shift, earlier, now, cab, ride.party)
-          and rules.time_to_reach(shift, earlier, cab, ride.party) <= ride.picked_up - now {
-        rules.is_sent(round, cab)
-      }
-    }
-  } by {
-    if not rules.is_sent(round, cab) {
-      pairs = round.map(other => Pair { party: other.party, cab: other.cab })
-      prove pairs.sum(pair => rules.time_to_reach(shift, earlier, pair.cab, pair.party))
-        == round.sum(other => other.picked_up - other.sent)
-      option = pairs.with_item_at(at, Pair { party: ride.party, cab })
-      prove rules.is_option(shift, earlier, now, option)
-      prove every party: Size {
-        rules.is_served(round, party) == rules.would_serve(option, party)
-      }
-
-      prove rules.is_equally_good(shift, earlier, round, option)
-    }
-  }
 }
 
 // `plan` and `other` serve the rows of the parties that `round` and `option` serve.

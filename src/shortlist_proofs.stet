@@ -1,5 +1,5 @@
 // Shows that a tick loses nothing by considering only the best few of each queue.
-part of dispatch
+part of shortlist
 
 // Each party in the queue could be sent any of these cabs now, and no other.
 spec fn share_cabs(shift: Shift, earlier: [Ride], now: Int, queue: [Size], cabs: [Size]) -> Bool {
@@ -135,7 +135,7 @@ proof fn the_best_outdo_the_rest(
 }
 
 // Whoever could be sent a cab now is in the list, or is outdone for that cab.
-spec fn has_every_contender(shift: Shift, earlier: [Ride], now: Int, parties: [Size]) -> Bool {
+pub spec fn has_every_contender(shift: Shift, earlier: [Ride], now: Int, parties: [Size]) -> Bool {
   every party: Size {
     every cab: Size {
       if rules.may_send(shift, earlier, now, cab, party) {
@@ -145,11 +145,26 @@ spec fn has_every_contender(shift: Shift, earlier: [Ride], now: Int, parties: [S
   }
 }
 
-spec fn serves_only(parties: [Size], option: [Pair]) -> Bool {
+// The list of cabs has each one that could be sent to one of the parties now.
+pub spec fn has_every_match(
+  shift: Shift,
+  earlier: [Ride],
+  now: Int,
+  parties: [Size],
+  cabs: [Size],
+) -> Bool {
+  every party in parties {
+    every cab: Size {
+      if rules.may_send(shift, earlier, now, cab, party) { cabs.has(cab) }
+    }
+  }
+}
+
+pub spec fn serves_only(parties: [Size], option: [Pair]) -> Bool {
   every pair in option { parties.has(pair.party) }
 }
 
-spec fn is_best_among(
+pub spec fn is_best_among(
   shift: Shift,
   earlier: [Ride],
   now: Int,
@@ -163,7 +178,7 @@ spec fn is_best_among(
   }
 }
 
-proof fn contenders_are_enough(
+pub proof fn contenders_are_enough(
   shift: Shift,
   earlier: [Ride],
   now: Int,
@@ -186,6 +201,41 @@ proof fn contenders_are_enough(
   }
 
   no_earlier_cab_is_skipped(shift, earlier, now, round)
+}
+
+// Sending the earlier cab instead would be an option that's as good, and that sends no later one.
+proof fn no_earlier_cab_is_skipped(shift: Shift, earlier: [Ride], now: Int, round: [Ride]) {
+  require rules.is_round(shift, earlier, now, round),
+    rules.spares_last_cabs(shift, earlier, now, round)
+  require every option: List<Pair> {
+    if rules.is_option(shift, earlier, now, option) {
+      rules.is_no_worse(shift, earlier, now, round, option)
+    }
+  }
+
+  claim rules.favors_first_cabs(shift, earlier, now, round)
+
+  prove every at, ride in round {
+    every cab in 0..ride.cab {
+      if rules.may_send(shift, earlier, now, cab, ride.party)
+          and rules.time_to_reach(shift, earlier, cab, ride.party) <= ride.picked_up - now {
+        rules.is_sent(round, cab)
+      }
+    }
+  } by {
+    if not rules.is_sent(round, cab) {
+      pairs = round.map(other => Pair { party: other.party, cab: other.cab })
+      prove pairs.sum(pair => rules.time_to_reach(shift, earlier, pair.cab, pair.party))
+        == round.sum(other => other.picked_up - other.sent)
+      option = pairs.with_item_at(at, Pair { party: ride.party, cab })
+      prove rules.is_option(shift, earlier, now, option)
+      prove every party: Size {
+        rules.is_served(round, party) == rules.would_serve(option, party)
+      }
+
+      prove rules.is_equally_good(shift, earlier, round, option)
+    }
+  }
 }
 
 // How many of the shift's parties go before the pair's, for its cab.
