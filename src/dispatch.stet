@@ -1,13 +1,14 @@
-// Replays a shift, one tick at a time.
+// Replays a shift, one tick at a time. A tick queues the new calls, shortlists the parties and cabs
+// that could be matched, and sends the best round of rides among those.
 part dispatch_proofs
 
 import ./fleet { Fleet }
-import ./plans { Cost, Costs, Pair, is_rising }
-import ./priority
+import ./plans { Pair }
 import ./queues { Queues, need_of }
 import ./rules
 import ./shift { Place, Seconds, Shift }
-import ./shortlist { Shortlist, has_every_match, is_best_among, serves_only }
+import ./shortlist { Shortlist }
+import ./tick_table
 
 // The time from one tick to the next. Ticks fall on its multiples.
 pub type Step = Seconds where it >= 1
@@ -87,41 +88,9 @@ fn Dispatcher.best_round(self, shift: Shift, now: Int) -> List<Ride> {
   Shortlist { parties, cabs } = Shortlist.of(shift, @fleet, @queues, now)
   if parties.is_empty() { return [] }
 
-  costs = @pickup_times(shift, parties, cabs)
-  spec times = costs
-  ranked = rank_overdue(shift, parties, now)
-  plan = priority.best_plan(costs, ranked)
-  round = plan.map(pair => @fleet.ride_for(shift, parties[pair.party], cabs[pair.cab], now))
-  proof best_plan_beats_listed_options(
-    shift, @fleet.rides, now, parties, cabs, times, ranked, plan, round,
-  )
+  round = tick_table.best_round(shift, @fleet, parties, cabs, now)
   proof shortlist.contenders_are_enough(shift, @fleet.rides, now, parties, round)
   round
-}
-
-// Returns where the overdue parties are in `parties`, by when they fell due and then in that order.
-fn rank_overdue(shift: Shift, parties: [Size], now: Int) -> List<Size> {
-  proved require is_rising(parties), every party in parties { party < shift.parties.size }
-  claim ranks_the_overdue(shift, now, parties, result)
-
-  var keys = List<(Int, Size)>()
-  for row, party in parties {
-    invariant keys.all_distinct(key => key.1)
-    invariant every key in keys {
-      key.1 < row and rules.due_at(shift, parties[key.1]) == key.0 and key.0 <= now
-    }
-
-    invariant every done in 0..row {
-      if rules.is_overdue(shift, parties[done], now) {
-        any key in keys { key.1 == done }
-      }
-    }
-
-    if shift.overdue_since(party, now) is some(due) { keys.push((due, row)) }
-  }
-
-  keys.sort()
-  keys.map(key => key.1)
 }
 
 fn Dispatcher.send(edit self, shift: Shift, now: Int, round: [Ride]) {
@@ -140,35 +109,6 @@ fn Dispatcher.send(edit self, shift: Shift, now: Int, round: [Ride]) {
     @queues.leave(need_of(shift, ride.party), ride.party)
     @fleet.send(shift, ride)
   }
-}
-
-// Has a row for each of the parties, and a column for each of the cabs.
-fn Dispatcher.pickup_times(self, shift: Shift, parties: [Size], cabs: [Size]) -> Costs {
-  proved require @fleet.knows_cabs(shift), is_rising(parties)
-  proved require every party in parties { party < shift.parties.size }
-  proved require every cab in cabs { cab < shift.cabs.size }
-  claim has_pickup_times(shift, @fleet.rides, parties, cabs, result)
-  claim never panics
-
-  proof pigeonhole_in_range(parties, party => party, 0, shift.parties.size)
-  Costs { cab_count: cabs.size, rows: parties.map(party => @pickup_row(shift, party, cabs)) }
-}
-
-fn Dispatcher.pickup_row(self, shift: Shift, party: Size, cabs: [Size]) -> List<Cost?> {
-  proved require @fleet.knows_cabs(shift), party < shift.parties.size
-  proved require every cab in cabs { cab < shift.cabs.size }
-  claim is_pickup_row(shift, @fleet.rides, party, cabs, result)
-  claim never panics
-
-  need = need_of(shift, party)
-  pickup = shift.parties[party].pickup
-  cabs.map(cab => {
-    if need.is_met_by(shift, cab) {
-      some(shift.travel[@fleet.stands[cab].place][pickup])
-    } else {
-      none
-    }
-  })
 }
 
 // Returns the time of the next call or drop-off, if there is one.
