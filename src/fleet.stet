@@ -30,7 +30,7 @@ pub fn Fleet.free_cabs(self, now: Int) -> List<Size> {
 
 // Returns the times at which the busy cabs come free.
 pub fn Fleet.drop_offs_after(self, now: Int) -> List<Int> {
-  @stands.map(stand => stand.since).filter(since => since > now)
+  @stands.filter_map(stand => if stand.since > now { some(stand.since) } else { none })
 }
 
 pub fn Fleet.ride_for(self, shift: Shift, party: Size, cab: Size, now: Int) -> Ride {
