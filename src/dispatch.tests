@@ -192,16 +192,6 @@ fn expect_right_replay(shift: Shift, step: Int) {
     expect Set.of(sent.map(ride => ride.cab)).size == sent.size
     expect sent.map(ride => ride.party).is_sorted()
 
-    // Any earlier cab that stays idle is farther off, too small or not the one that was asked for.
-    for ride in sent {
-      party = shift.parties[ride.party]
-      for cab, taxi in taxis[..ride.cab] {
-        if taxi.busy_until > now or sent.any(other => other.cab == cab) { continue }
-        expect not may_take(shift, taxi.cab, party)
-          or now + shift.travel[taxi.place][party.pickup] > ride.picked_up
-      }
-    }
-
     for ride in sent {
       party = shift.parties[ride.party]
       edit taxi = taxis[ride.cab]

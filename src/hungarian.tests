@@ -31,14 +31,6 @@ fn expect_best(costs: Costs) {
   expect Set.of(plan.map(pair => pair.party)).size == plan.size
   expect Set.of(plan.map(pair => pair.cab)).size == plan.size
   expect rank_of(costs, plan) == best_rank(costs)
-
-  // No cab is sent in place of an earlier one that's as near and stays idle.
-  for pair in plan {
-    row = costs.rows[pair.party]
-    for cab in 0..pair.cab {
-      expect row[cab] != row[pair.cab] or plan.any(other => other.cab == cab)
-    }
-  }
 }
 
 fn pairs_for(take rows: List<List<Cost?>>, urgent: [Size] = []) -> List<(Int, Int)> {

@@ -130,12 +130,15 @@ pub spec fn favors_first_parties(costs: Costs, plan: [Pair]) -> Bool {
   }
 }
 
-// The other plan only leaves one of this one's cabs idle by sending a later one that this doesn't.
-pub spec fn spares_later_cabs(plan: [Pair], other: [Pair]) -> Bool {
-  every pair in plan {
-    sends(other, pair.cab)
-      or any later in other { later.cab > pair.cab and not sends(plan, later.cab) }
+// If the other plan leaves idle this cab of the plan's, it sends a later one that the plan doesn't.
+pub spec fn pays_for_sparing(plan: [Pair], other: [Pair], cab: Int) -> Bool {
+  if sends(plan, cab) and not sends(other, cab) {
+    any later in other { later.cab > cab and not sends(plan, later.cab) }
   }
+}
+
+pub spec fn spares_later_cabs(plan: [Pair], other: [Pair]) -> Bool {
+  every pair in plan { pays_for_sparing(plan, other, pair.cab) }
 }
 
 // The other plan serves the same parties at the same cost.

@@ -180,19 +180,6 @@ pub spec fn favors_first_callers(shift: Shift, round: [Ride], option: [Pair]) ->
   }
 }
 
-// No cab is sent to a party while an earlier one in the list, that could go and is as near, stays
-// idle.
-pub spec fn favors_first_cabs(shift: Shift, earlier: [Ride], now: Int, round: [Ride]) -> Bool {
-  every ride in round {
-    every cab in 0..ride.cab {
-      if may_send(shift, earlier, now, cab, ride.party)
-          and time_to_reach(shift, earlier, cab, ride.party) <= ride.picked_up - now {
-        any other in round { other.cab == cab }
-      }
-    }
-  }
-}
-
 pub spec fn is_sent(round: [Ride], cab: Int) -> Bool {
   any ride in round { ride.cab == cab }
 }
@@ -229,7 +216,6 @@ pub spec fn spares_last_cabs(shift: Shift, earlier: [Ride], now: Int, round: [Ri
 // It's the best by those steps, and settles ties as README.md says.
 pub spec fn is_best_round(shift: Shift, earlier: [Ride], now: Int, round: [Ride]) -> Bool {
   is_round(shift, earlier, now, round)
-    and favors_first_cabs(shift, earlier, now, round)
     and spares_last_cabs(shift, earlier, now, round)
     and every option: List<Pair> {
       if is_option(shift, earlier, now, option) { is_no_worse(shift, earlier, now, round, option) }

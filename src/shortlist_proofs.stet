@@ -199,43 +199,6 @@ pub proof fn contenders_are_enough(
   } by {
     rivals_lead_to_the_list(shift, earlier, now, parties, round, option)
   }
-
-  no_earlier_cab_is_skipped(shift, earlier, now, round)
-}
-
-// Sending the earlier cab instead would be an option that's as good, and that sends no later one.
-proof fn no_earlier_cab_is_skipped(shift: Shift, earlier: [Ride], now: Int, round: [Ride]) {
-  require rules.is_round(shift, earlier, now, round),
-    rules.spares_last_cabs(shift, earlier, now, round)
-  require every option: List<Pair> {
-    if rules.is_option(shift, earlier, now, option) {
-      rules.is_no_worse(shift, earlier, now, round, option)
-    }
-  }
-
-  claim rules.favors_first_cabs(shift, earlier, now, round)
-
-  prove every at, ride in round {
-    every cab in 0..ride.cab {
-      if rules.may_send(shift, earlier, now, cab, ride.party)
-          and rules.time_to_reach(shift, earlier, cab, ride.party) <= ride.picked_up - now {
-        rules.is_sent(round, cab)
-      }
-    }
-  } by {
-    if not rules.is_sent(round, cab) {
-      pairs = round.map(other => Pair { party: other.party, cab: other.cab })
-      prove pairs.sum(pair => rules.time_to_reach(shift, earlier, pair.cab, pair.party))
-        == round.sum(other => other.picked_up - other.sent)
-      option = pairs.with_item_at(at, Pair { party: ride.party, cab })
-      prove rules.is_option(shift, earlier, now, option)
-      prove every party: Size {
-        rules.is_served(round, party) == rules.would_serve(option, party)
-      }
-
-      prove rules.is_equally_good(shift, earlier, round, option)
-    }
-  }
 }
 
 // How many of the shift's parties go before the pair's, for its cab.

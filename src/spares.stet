@@ -6,7 +6,7 @@
 part spares_proofs
 
 import ./certificate { Prices, bonus }
-import ./plans { Costs, Pair, is_plan, sends }
+import ./plans { Costs, Pair, is_plan, pays_for_sparing, sends }
 
 // The party at this position in the plan gives its cab to that of an earlier link.
 data Link { pair: Size, previous: Size }

@@ -89,18 +89,12 @@ spec fn is_settled_from(
   }
 }
 
-spec fn pays_for_freeing(plan: [Pair], other: [Pair], cab: Int) -> Bool {
-  if sends(plan, cab) and not sends(other, cab) {
-    any later in other { later.cab > cab and not sends(plan, later.cab) }
-  }
-}
-
 // The rule holds for the cabs from `first` on.
 spec fn spares_cabs_from(costs: Costs, plan: [Pair], first: Int) -> Bool {
   every other: List<Pair> {
     every cab in first..costs.cab_count {
       if is_plan(costs, other) and plans.is_equally_good(costs, plan, other) {
-        pays_for_freeing(plan, other, cab)
+        pays_for_sparing(plan, other, cab)
       }
     }
   }
@@ -123,7 +117,7 @@ proof fn spares_one_more(
   prove every other: List<Pair> {
     every cab in first..costs.cab_count {
       if is_plan(costs, other) and plans.is_equally_good(costs, plan, other) {
-        pays_for_freeing(plan, other, cab)
+        pays_for_sparing(plan, other, cab)
       }
     }
   } by {
@@ -148,9 +142,9 @@ proof fn settled_parties_stay_inside(
 ) {
   require is_plan(costs, plan), is_settled_from(costs, prices, plan, is_settled, cab)
   require prices.support(costs, other), plans.serves_all(other, plan)
-  claim pays_for_freeing(plan, other, cab)
+  claim pays_for_sparing(plan, other, cab)
 
-  if pays_for_freeing(plan, other, cab) { return }
+  if pays_for_sparing(plan, other, cab) { return }
   prove is_settled[cab]
   mine = plan.filter(pair => is_settled.get(pair.cab) == true)
   theirs = other.filter(pair => is_settled.get(pair.cab) == true)
