@@ -31,7 +31,7 @@ type Chains {
 }
 
 // A chain ends when a party takes a cab that nobody has, or goes without.
-type Ending = spare_cab(Size) | left_out(Size)
+type Ending = idle_cab(Size) | left_out(Size)
 
 const unreached = Int.max_value()
 
@@ -88,7 +88,7 @@ pub fn search(costs: Costs) -> (List<Pair>, Prices) {
     // The rest is only for the proof about ties.
     spec swapped = state
     state.reach = proof_only(swapped.reach_for_next(costs, party + 1))
-    proof spare_cabs_stay_out_of_reach(costs, swapped, state, party + 1)
+    proof idle_cabs_stay_out_of_reach(costs, swapped, state, party + 1)
   }
 
   plan = pairs_in(state.cab_of)
@@ -175,7 +175,7 @@ fn Search.find_shortest_chain(
     // A chain of equal length might still leave out a later party, but none is after the newcomer.
     if length > left_out_length or (length == left_out_length and left_out == newcomer) { break }
 
-    party = @party_of[cab] else return (:spare_cab(cab), length)
+    party = @party_of[cab] else return (:idle_cab(cab), length)
     chains.turns = proof_only(chains.turns.with_item_at(cab, chains.settled_count()))
     chains.is_settled[cab] = true
   }
@@ -205,7 +205,7 @@ fn Search.extend_chains(
   claim @is_nearest(chains, result, row.size)
 
   base = length + @prices.parties[party] - reward
-  var nearest: Size? = none, shortest = unreached, is_spare = false
+  var nearest: Size? = none, shortest = unreached, is_idle = false
   for cab, allowed in row {
     invariant chains.fit(row.size)
     invariant every done in 0..cab {
@@ -219,7 +219,7 @@ fn Search.extend_chains(
 
     invariant @is_nearest(chains, nearest, cab)
     invariant match nearest {
-      some(best) => shortest == chains.lengths[best] and is_spare == (@party_of[best] is none)
+      some(best) => shortest == chains.lengths[best] and is_idle == (@party_of[best] is none)
       none => shortest == unreached
     }
 
@@ -232,13 +232,13 @@ fn Search.extend_chains(
       }
     }
 
-    // A spare cab wins a tie because it ends the search, which matters when cabs share a depot.
-    reach = chains.lengths[cab]
-    if reach > shortest or reach == unreached { continue }
-    if reach < shortest or (not is_spare and @party_of[cab] is none) {
+    // An idle cab wins a tie because it ends the search, which matters when cabs share a depot.
+    cab_length = chains.lengths[cab]
+    if cab_length > shortest or cab_length == unreached { continue }
+    if cab_length < shortest or (not is_idle and @party_of[cab] is none) {
       nearest = cab
-      shortest = reach
-      is_spare = @party_of[cab] is none
+      shortest = cab_length
+      is_idle = @party_of[cab] is none
     }
   }
 
@@ -291,19 +291,19 @@ fn Search.swap_along(
   claim terminates
 
   var released: Size? = match ending {
-    :spare_cab(cab) => cab
+    :idle_cab(cab) => cab
     :left_out(party) => @cab_of[party].take()
   }
 
   while released is some(cab) {
-    // Only the released cab is between parties, and no cab becomes spare.
+    // Only the released cab is between parties, and no cab becomes idle.
     invariant @is_paired(released)
     invariant every other, holder in @party_of {
       if holder is none { (old @party_of)[other] is none }
     }
 
     invariant @has_tight_pairs(costs, newcomer + 1)
-    invariant @has_free_leftovers(if released is none { none } else { newcomer }, released)
+    invariant @has_unpriced_leftovers(if released is none { none } else { newcomer }, released)
     invariant @pairs_share_reach(if released is none { none } else { newcomer })
     invariant if released is some(next) { @reach.of_cab(next) == ending.reach(newcomer) }
 

@@ -65,7 +65,7 @@ test "the latest party is the one to wait, even if it's at the far end of a chai
   expect pairs_for([[0, 1], [0, none], [0, 1], [0, 0]]) == [(0, 0), (3, 1)]
 }
 
-test "of equally near spare cabs, the first is sent" {
+test "of equally near idle cabs, the first is sent" {
   expect pairs_for([[7, none, 5, 5, 5]]) == [(0, 2)]
   expect pairs_for([[5, 5, 5, 5], [5, 5, 5, 5], [5, 5, 5, 5]]) == [(0, 0), (1, 1), (2, 2)]
 
@@ -75,7 +75,7 @@ test "of equally near spare cabs, the first is sent" {
 
 // Other answers would be as good, but they'd change the replay of a dispatcher's old files.
 test "the remaining ties go to the first chain of swaps that's found" {
-  expect pairs_for([[0, 0, 0], [0, 1, 0]]) == [(0, 0), (1, 2)]  // A spare cab comes before a swap.
+  expect pairs_for([[0, 0, 0], [0, 1, 0]]) == [(0, 0), (1, 2)]  // An idle cab comes before a swap.
   expect pairs_for([[0, 1], [0, 1]]) == [(0, 0), (1, 1)]        // A swap has to gain something.
 
   // The party in the first cab is the one to move.

@@ -27,7 +27,7 @@ spec fn Search.has_tight_pairs(self, costs: Costs, joined: Int) -> Bool {
 }
 
 // Whatever isn't in the plan has a price of 0, apart from a newcomer that's still to be placed.
-spec fn Search.has_free_leftovers(self, newcomer: Size?, released: Size?) -> Bool {
+spec fn Search.has_unpriced_leftovers(self, newcomer: Size?, released: Size?) -> Bool {
   (every party, held in @cab_of {
     if held is none and newcomer != party { @prices.of_party(party) == 0 }
   })
@@ -50,7 +50,7 @@ spec fn Search.is_solved(self, costs: Costs, joined: Int) -> Bool {
   @fits(costs)
     and @is_paired(none)
     and @has_tight_pairs(costs, joined)
-    and @has_free_leftovers(none, none)
+    and @has_unpriced_leftovers(none, none)
     and is_priced_fairly(costs, @prices, joined)
 }
 
@@ -60,7 +60,7 @@ spec fn Search.is_placing(self, costs: Costs, newcomer: Size) -> Bool {
     and newcomer < costs.rows.size
     and @is_paired(none)
     and @has_tight_pairs(costs, newcomer)
-    and @has_free_leftovers(newcomer, none)
+    and @has_unpriced_leftovers(newcomer, none)
     and is_priced_fairly(costs, @prices, newcomer + 1)
 }
 
@@ -154,7 +154,7 @@ spec fn Search.has_offered(
   }
 }
 
-// A shorter chain comes first, then a spare cab, and then an earlier one.
+// A shorter chain comes first, then an idle cab, and then an earlier one.
 spec fn Search.comes_first(self, chains: Chains, cab: Int, other: Int) -> Bool {
   if not (chains.fit(@party_of.size)
       and 0 <= cab < @party_of.size
@@ -166,8 +166,8 @@ spec fn Search.comes_first(self, chains: Chains, cab: Int, other: Int) -> Bool {
     return chains.lengths[cab] < chains.lengths[other]
   }
 
-  is_spare = @party_of[cab] is none
-  if is_spare == (@party_of[other] is none) { cab <= other } else { is_spare }
+  is_idle = @party_of[cab] is none
+  if is_idle == (@party_of[other] is none) { cab <= other } else { is_idle }
 }
 
 // Of the unsettled cabs before `end` that have a chain, this one comes first.
@@ -198,7 +198,7 @@ spec fn Search.is_ending(
   length: Int,
 ) -> Bool {
   chains.fit(@party_of.size) and match ending {
-    :spare_cab(cab) =>
+    :idle_cab(cab) =>
       cab < @party_of.size and @party_of[cab] is none and chains.lengths[cab] == length
     :left_out(party) =>
       @is_displaced(chains, newcomer, party) and @length_without(chains, party) == length
@@ -247,8 +247,7 @@ spec fn Search.is_repriced(self, chains: Chains, newcomer: Size, length: Int, ne
 
 // The cab may be in the chain that has this ending.
 spec fn Chains.may_pass(self, ending: Ending, cab: Int) -> Bool {
-  0 <= cab < @is_settled.size
-    and (@is_settled[cab] or (ending is :spare_cab(spare) and spare == cab))
+  0 <= cab < @is_settled.size and (@is_settled[cab] or (ending is :idle_cab(idle) and idle == cab))
 }
 
 // The chain has no slack left, so swapping along it keeps the prices right.
@@ -267,7 +266,7 @@ spec fn Search.may_swap(
       }
     })
     and match ending {
-      :spare_cab(cab) => cab < @party_of.size and @party_of[cab] is none
+      :idle_cab(cab) => cab < @party_of.size and @party_of[cab] is none
       :left_out(party) => @is_displaced(chains, newcomer, party) and @prices.of_party(party) == 0
     }
 }

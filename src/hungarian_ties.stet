@@ -11,8 +11,8 @@ spec fn Search.pairs_share_reach(self, newcomer: Size?) -> Bool {
   }
 }
 
-// Spare cabs reach this party, and no cab reaches farther.
-spec fn Search.spare_cabs_reach(self, party: Int) -> Bool {
+// Idle cabs reach this party, and no cab reaches farther.
+spec fn Search.idle_cabs_reach(self, party: Int) -> Bool {
   every cab, holder in @party_of {
     if holder is none { @reach.of_cab(cab) == party } else { @reach.of_cab(cab) <= party }
   }
@@ -21,7 +21,7 @@ spec fn Search.spare_cabs_reach(self, party: Int) -> Bool {
 spec fn Search.knows_reach(self, costs: Costs, joined: Int, farthest: Int) -> Bool {
   @reach.is_sound(costs, @prices, joined)
     and @pairs_share_reach(none)
-    and @spare_cabs_reach(farthest)
+    and @idle_cabs_reach(farthest)
 }
 
 spec fn Ending.reach(self, newcomer: Int) -> Int {
@@ -85,7 +85,7 @@ spec fn Search.chain_has_one_reach(
 ) -> Bool {
   @reach.is_sound(costs, @prices, newcomer + 1)
     and @pairs_share_reach(newcomer)
-    and @spare_cabs_reach(newcomer)
+    and @idle_cabs_reach(newcomer)
     and every party in 0..costs.rows.size {
       if @is_displaced(chains, newcomer, party) { @reach.of_party(party) <= ending.reach(newcomer) }
     }
@@ -123,7 +123,7 @@ spec fn gap_in(prices: [Int], top: Int) -> Int {
   if lower > 0 and prices.any(price => lower <= price < top) { gap_in(prices, lower) } else { top }
 }
 
-// A chain without slack can't cross a gap in the cabs' prices. The spare cabs are below one, and
+// A chain without slack can't cross a gap in the cabs' prices. The idle cabs are below one, and
 // all that a waiting party can take are above it. So what's below may reach the next party.
 spec fn Search.reach_for_next(self, costs: Costs, next: Int) -> Reach {
   gap = gap_in(@prices.cabs, @prices.reward)
@@ -141,7 +141,7 @@ spec fn Search.reach_for_next(self, costs: Costs, next: Int) -> Reach {
   }
 }
 
-proof fn spare_cabs_stay_out_of_reach(costs: Costs, before: Search, after: Search, joined: Int) {
+proof fn idle_cabs_stay_out_of_reach(costs: Costs, before: Search, after: Search, joined: Int) {
   require before.is_solved(costs, joined), before.knows_reach(costs, joined, joined - 1)
   require joined <= costs.rows.size
   require certificate.outweighs(before.prices.reward, min(costs.rows.size, costs.cab_count))

@@ -75,7 +75,7 @@ pub fn TravelTable.read_requests(
   self,
   text: Str,
   cabs: [Cab],
-  limit: Size = max_parties,
+  max_rows: Size = max_parties,
 ) -> Requests {
   table = Sheet.read(text)
   name = table.column("party")
@@ -87,8 +87,8 @@ pub fn TravelTable.read_requests(
   overdue_after = table.optional_column("overdue_after")
   asks_for = table.optional_column("asks_for")
 
-  if table.rows.get(limit) is some(row) {
-    fail row.mistake("a shift can have at most {limit.with_noun("request")}")
+  if table.rows.get(max_rows) is some(row) {
+    fail row.mistake("a shift can have at most {max_rows.with_noun("request")}")
   }
 
   var cab_numbers = Map<Text, Size>()

@@ -221,11 +221,11 @@ test "the cabs file may have such a heading" {
   expect read_shift(travel, "Asks For,{cab_header}x,van,A,4,1\n", request_header).cabs.size == 1
 }
 
-test "a request past the limit is refused" {
+test "a requests file with too many rows is refused" {
   table = read_travel(travel)
   two = request_header + "p,8:00,A,B,1,0\nq,8:00,A,B,1,0\n"
-  expect table.read_requests(two, [], limit: 2).parties.size == 2
-  expect table.read_requests(two + "r,8:00,A,B,1,0\n", [], limit: 2) fails Mistake {
+  expect table.read_requests(two, [], max_rows: 2).parties.size == 2
+  expect table.read_requests(two + "r,8:00,A,B,1,0\n", [], max_rows: 2) fails Mistake {
     line: 4,
     message: "a shift can have at most 2 requests",
   }

@@ -544,7 +544,7 @@ fn expect_from_north_to_south(cabs: Str, requests: Str, options: Str, report: St
   })
 }
 
-test "the van that's listed last stays free in a tie, even if that takes a chain of swaps"
+test "the van that's listed last stays idle in a tie, even if that takes a chain of swaps"
     with scenarios {
   cabs = "red,North,4,0\nblue,South,4,0\nvan,North,4,1\n"
   requests = """

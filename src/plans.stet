@@ -1,15 +1,18 @@
 // One tick's problem, with the places and seats boiled down to a table of costs, and what it means
-// to solve it.
+// to solve it. Every cab in the table is free. One that a plan doesn't send is idle, and to spare a
+// cab is to leave it idle.
+import ./cab_ties
 import ./certificate
 import ./hungarian
 import ./shift { max_parties }
-import ./spares
 
 pub type Cost = u32
 
 // `rows[party][cab]` is the cost of sending that cab to that party, or none if it mustn't be sent.
-// Parties that have waited longer come first. Serving an urgent party counts as much as serving
-// two.
+// Ties go to the earlier rows, so the caller puts them in order of call, or of rank.
+//
+// Serving an urgent party counts as much as serving two. Not every overdue party is urgent, but
+// just those that priority.stet has chosen to serve at this tick.
 pub data Costs { cab_count: Size, rows: List<List<Cost?>>, urgent: Set<Size> = Set() }
   where rows.size <= max_parties, every row in rows { row.size == cab_count }
 
@@ -170,8 +173,8 @@ pub fn best_plan(costs: Costs) -> List<Pair> {
   (found, prices) = hungarian.search(costs)
   var plan = found
   spec before = plan
-  spares.free_last_cabs(costs, prices, edit plan)
-  proof spares.first_parties_stay_favored(costs, prices, before, plan)
+  cab_ties.spare_last_cabs(costs, prices, edit plan)
+  proof cab_ties.first_parties_stay_favored(costs, prices, before, plan)
   if not certificate.shows_best(costs, plan, prices) { panic("the search missed the best plan") }
   plan
 }

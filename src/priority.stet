@@ -3,6 +3,7 @@
 // Parties that can be served together can also be served by a plan that's as large as any, since a
 // chain of swaps makes room for one more without dropping anybody. So the overdue parties to serve
 // can be chosen first, with no regard to the others, and it never costs a ride to insist on them.
+// The search insists on them because they're marked as urgent.
 part priority_proofs
 
 import ./plans {
@@ -86,13 +87,13 @@ fn plan_by_rank(costs: Costs, ranked: [Size]) -> List<Pair> {
   if ranked.is_empty() { return [] }
   proof pigeonhole_in_range(ranked, party => party, 0, costs.rows.size)
   rows = ranked.map(party => costs.rows[party].map(cost => cost.map(_ => Cost(0))))
-  free = Costs { cab_count: costs.cab_count, rows }
-  by_rank = plans.best_plan(free)
+  costless = Costs { cab_count: costs.cab_count, rows }
+  by_rank = plans.best_plan(costless)
   plan = by_rank.map(pair => Pair { party: ranked[pair.party], cab: pair.cab })
   prove every other: List<Pair> {
     if is_plan(costs, other) { keeps_rank(ranked, plan, other) }
   } by {
-    first_rows_are_highest(costs, ranked, free, by_rank, plan, other)
+    first_rows_are_highest(costs, ranked, costless, by_rank, plan, other)
   }
 
   plan

@@ -8,7 +8,7 @@ spec fn can_grow(costs: Costs, plan: [Pair], size: Int) -> Bool {
 }
 
 // A larger plan has a cab that this one leaves idle. Send it as that plan does, which either serves
-// one more party or frees another cab. Each step takes over one more of that plan's pairs.
+// one more party or leaves another cab idle. Each step takes over one more of that plan's pairs.
 proof fn grows_without_dropping_anyone(costs: Costs, plan: [Pair], other: [Pair]) {
   require is_plan(costs, plan), is_plan(costs, other)
   claim can_grow(costs, plan, other.size)
@@ -38,14 +38,14 @@ spec fn is_best(costs: Costs, plan: [Pair]) -> Bool {
 }
 
 // The table has a row for each ranked party, which may take the same cabs for nothing.
-spec fn is_free_copy(costs: Costs, ranked: [Size], free: Costs) -> Bool {
-  free.rows.size == ranked.size
-    and free.cab_count == costs.cab_count
-    and free.urgent.is_empty()
+spec fn is_costless_copy(costs: Costs, ranked: [Size], costless: Costs) -> Bool {
+  costless.rows.size == ranked.size
+    and costless.cab_count == costs.cab_count
+    and costless.urgent.is_empty()
     and every at, party in ranked {
       every cab in 0..costs.cab_count {
-        plans.is_allowed(free, at, cab) == plans.is_allowed(costs, party, cab)
-          and plans.cost_at(free, at, cab) == 0
+        plans.is_allowed(costless, at, cab) == plans.is_allowed(costs, party, cab)
+          and plans.cost_at(costless, at, cab) == 0
       }
     }
 }
@@ -57,10 +57,10 @@ spec fn is_renumbered(ranked: [Size], by_rank: [Pair], plan: [Pair]) -> Bool {
 }
 
 // Otherwise the other plan could grow to a tie, and would serve more of the rows up to this one.
-proof fn no_row_is_skipped(free: Costs, plan: [Pair], other: [Pair], row: Size) {
-  require is_best(free, plan), is_plan(free, other), free.urgent.is_empty()
-  require every party in 0..free.rows.size {
-    every cab in 0..free.cab_count { plans.cost_at(free, party, cab) == 0 }
+proof fn no_row_is_skipped(costless: Costs, plan: [Pair], other: [Pair], row: Size) {
+  require is_best(costless, plan), is_plan(costless, other), costless.urgent.is_empty()
+  require every party in 0..costless.rows.size {
+    every cab in 0..costless.cab_count { plans.cost_at(costless, party, cab) == 0 }
   }
 
   require serves(other, row),
@@ -70,14 +70,14 @@ proof fn no_row_is_skipped(free: Costs, plan: [Pair], other: [Pair], row: Size) 
 
   claim serves(plan, row)
 
-  grows_without_dropping_anyone(free, other, plan)
+  grows_without_dropping_anyone(costless, other, plan)
   prove every larger: List<Pair> {
-    if is_plan(free, larger) and larger.size >= plan.size and serves_all(larger, other) {
+    if is_plan(costless, larger) and larger.size >= plan.size and serves_all(larger, other) {
       serves(plan, row)
     }
   } by {
-    prove total_cost(free, plan) == 0 and total_cost(free, larger) == 0
-    prove plans.urgent_count(free, plan) == 0 and plans.urgent_count(free, larger) == 0
+    prove total_cost(costless, plan) == 0 and total_cost(costless, larger) == 0
+    prove plans.urgent_count(costless, plan) == 0 and plans.urgent_count(costless, larger) == 0
     prove served_among(row + 1, larger) <= served_among(row + 1, plan)
     covering_counts(plan, larger, party => party < row + 1)
   }
@@ -86,12 +86,14 @@ proof fn no_row_is_skipped(free: Costs, plan: [Pair], other: [Pair], row: Size) 
 proof fn first_rows_are_highest(
   costs: Costs,
   ranked: [Size],
-  free: Costs,
+  costless: Costs,
   by_rank: [Pair],
   plan: [Pair],
   other: [Pair],
 ) {
-  require is_ranking(costs, ranked), is_free_copy(costs, ranked, free), is_best(free, by_rank)
+  require is_ranking(costs, ranked),
+    is_costless_copy(costs, ranked, costless),
+    is_best(costless, by_rank)
   require is_renumbered(ranked, by_rank, plan), is_plan(costs, other)
   claim keeps_rank(ranked, plan, other)
 
@@ -109,7 +111,7 @@ proof fn first_rows_are_highest(
     }
   } by {
     if by_rank.all(pair => pair.party >= at or serves(rival, pair.party)) {
-      no_row_is_skipped(free, by_rank, rival, at)
+      no_row_is_skipped(costless, by_rank, rival, at)
     }
   }
 }

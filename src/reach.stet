@@ -2,7 +2,7 @@
 //
 // Equally good plans differ by chains of swaps that have no slack. The reach of a party or a cab is
 // a limit on how late a party such a chain can leave out, if it goes on from there. A chain that
-// ends at a spare cab counts as reaching past every party. If no waiting party reaches past itself,
+// ends at an idle cab counts as reaching past every party. If no waiting party reaches past itself,
 // then none can take a later one's place.
 import ./certificate { Prices, price_of }
 import ./plans { Costs, Pair, favors_first_parties, is_plan, served_among, total_cost }

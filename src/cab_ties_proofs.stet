@@ -1,5 +1,5 @@
 // Why settling the cabs in turn leaves the last ones idle, as plans.stet says.
-part of spares
+part of cab_ties
 
 spec fn has_same_parties(plan: [Pair], other: [Pair]) -> Bool {
   plan.size == other.size and every at, pair in plan { pair.party == other[at].party }
@@ -31,8 +31,8 @@ spec fn leads_back(costs: Costs, prices: Prices, plan: [Pair], links: [Link]) ->
 spec fn is_chain(costs: Costs, prices: Prices, plan: [Pair], chain: Chain) -> Bool {
   leads_back(costs, prices, plan, chain.links)
     and chain.last < chain.links.size
-    and prices.is_tight(costs, plan[chain.links[chain.last].pair].party, chain.spare)
-    and not sends(plan, chain.spare)
+    and prices.is_tight(costs, plan[chain.links[chain.last].pair].party, chain.idle_cab)
+    and not sends(plan, chain.idle_cab)
 }
 
 // The cabs that are marked are those that were before, and those of the links.
@@ -49,7 +49,7 @@ spec fn adds_links(plan: [Pair], links: [Link], before: [Bool], after: [Bool]) -
     }
 }
 
-// Only the chain's parties have moved, and its spare cab is sent in place of the released one.
+// Only the chain's parties have moved, and its idle cab is sent in place of the released one.
 spec fn has_moved(chain: Chain, before: [Pair], after: [Pair], released: Int) -> Bool {
   has_same_parties(after, before)
     and (every at, pair in after {
@@ -57,7 +57,7 @@ spec fn has_moved(chain: Chain, before: [Pair], after: [Pair], released: Int) ->
     })
     and not sends(after, released)
     and (every pair in before { pair.cab == released or sends(after, pair.cab) })
-    and every pair in after { pair.cab == chain.spare or sends(before, pair.cab) }
+    and every pair in after { pair.cab == chain.idle_cab or sends(before, pair.cab) }
 }
 
 // Every cab that the party can take without slack is marked.

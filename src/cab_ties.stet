@@ -1,9 +1,9 @@
 // Settles a tie over which cabs to send, so that the last ones stay idle.
 //
 // Equally good plans have no slack at the same prices, and send every cab that has a price. So each
-// cab without one takes a turn, from the last to the first. It's freed if its party can move along
+// cab without one takes a turn, from the last to the first. It's spared if its party can move along
 // a chain without slack that ends at an earlier idle cab.
-part spares_proofs
+part cab_ties_proofs
 
 import ./certificate { Prices, bonus }
 import ./plans { Costs, Pair, is_plan, pays_for_sparing, sends }
@@ -11,10 +11,10 @@ import ./plans { Costs, Pair, is_plan, pays_for_sparing, sends }
 // The party at this position in the plan gives its cab to that of an earlier link.
 data Link { pair: Size, previous: Size }
 
-// The party of the link `last` takes the spare cab, and the first link's cab is freed.
-data Chain { links: List<Link>, last: Size, spare: Size }
+// The party of the link `last` takes the idle cab, and the first link's cab is spared.
+data Chain { links: List<Link>, last: Size, idle_cab: Size }
 
-pub fn free_last_cabs(costs: Costs, prices: Prices, edit plan: List<Pair>) {
+pub fn spare_last_cabs(costs: Costs, prices: Prices, edit plan: List<Pair>) {
   proved require prices.support(costs, plan), 2 * prices.reward <= Int.max_value()
   claim prices.support(costs, plan) and has_same_parties(plan, old plan)
   claim plans.spares_last_cabs(costs, plan)
@@ -36,8 +36,8 @@ pub fn free_last_cabs(costs: Costs, prices: Prices, edit plan: List<Pair>) {
   }
 }
 
-// Frees the cab if it can. If not, none of the cabs that were tried leads to an earlier idle one,
-// so they're all settled. That makes it one pass over the table when there's nothing to free.
+// Spares the cab if it can. If not, none of the cabs that were tried leads to an earlier idle one,
+// so they're all settled. That makes it one pass over the table when none can be spared.
 fn settle(
   costs: Costs,
   prices: Prices,
@@ -79,7 +79,7 @@ fn find_chain(
   claim if result is some(chain) {
     is_chain(costs, prices, plan, chain)
       and chain.links[0].pair == first
-      and not (old is_tried)[chain.spare]
+      and not (old is_tried)[chain.idle_cab]
       and every link in chain.links { not (old is_tried)[plan[link.pair].cab] }
   }
 
@@ -113,7 +113,7 @@ fn find_chain(
 
       if is_tried[cab] { continue }
       pair = plan.find_where(other => other.cab == cab)
-        else return Chain { links, last: at, spare: cab }
+        else return Chain { links, last: at, idle_cab: cab }
       is_tried[cab] = true
       links.push(Link { pair, previous: at })
     }
@@ -154,7 +154,7 @@ fn move_along(
   claim has_moved(chain, old plan, plan, (old plan)[chain.links[0].pair].cab)
   claim terminates
 
-  var at = chain.last, released = chain.spare
+  var at = chain.last, released = chain.idle_cab
   loop {
     // Each move gives a whole plan, and the rest of the chain is as it was.
     invariant is_tight_plan(costs, prices, plan) and has_moved(chain, old plan, plan, released)

@@ -5,7 +5,7 @@ fn cabs_for(take rows: List<List<plans.Cost?>>) -> List<Size> {
   plans.best_plan(Costs { cab_count: rows[0].size, rows }).map(pair => pair.cab)
 }
 
-test "the last cab is freed, however many parties have to move" {
+test "the last cab is spared, however many parties have to move" {
   expect cabs_for([[0, none, 0, none], [0, 0, none, none], [none, 0, none, 0]]) == [2, 0, 1]
 }
 
@@ -14,7 +14,7 @@ test "one party goes farther if another saves as much, but not if the total grow
   expect cabs_for([[1, 4, 9], [2, 9, 4]]) == [0, 2]
 }
 
-test "if only one of two cabs can be freed, it's the later" {
+test "if only one of two cabs can be spared, it's the later" {
   rows: List<List<plans.Cost?>> = [[0, 0, none, none], [0, none, 0, none], [0, none, none, 0]]
   expect cabs_for(rows) == [1, 2, 0]
 }
