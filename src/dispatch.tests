@@ -1,7 +1,6 @@
 import random
 import ./samples {
-  backlogged_shift, cab_at, call, crowded_shift, due_time, quiet_shift, random_shift, street,
-  with_random_asks, with_random_limits,
+  backlogged, between, cab_at, call, crowded, due_time, each_mixture, quiet, random_shift, street,
 }
 import ./shift { Cab, Party }
 
@@ -169,6 +168,13 @@ fn best_possible(
   best
 }
 
+// After the last call, the rides could at worst go one by one, each with two drives and a tick.
+fn latest_tick(shift: Shift, step: Int) -> Int {
+  last_call = Int(shift.parties.last()?.called else 0)
+  longest_drive = Int(shift.travel.flat_map(row => row).max() else 0)
+  last_call + shift.parties.size * (2 * longest_drive + step)
+}
+
 fn expect_right_replay(shift: Shift, step: Int) {
   rides = replay(shift, Step(step))
 
@@ -178,7 +184,7 @@ fn expect_right_replay(shift: Shift, step: Int) {
   }
 
   var unserved = List.filled_by(shift.parties.size, party => Size(party)), seen = List<Ride>()
-  for now in 0..700 by step {  // Eight rides can't take longer.
+  for now in 0..=latest_tick(shift, step) by step {
     waiting = unserved.filter(party => shift.parties[party].called <= now)
     free = taxis.filter(taxi => taxi.busy_until <= now)
     weights = weights_of(shift, waiting, now)
@@ -211,47 +217,26 @@ fn expect_right_replay(shift: Shift, step: Int) {
   expect unserved.all(party => not shift.cabs.any(cab => has_room(cab, shift.parties[party])))
 }
 
-test "every tick of a random shift does what the spec says" (seed: u64) {
+test "every tick of a random shift is right, in each mixture of limits and asks" (seed: u64) {
   var rng = random.new(seed)
-  shift = random_shift(edit rng)
-  expect_right_replay(shift, 1 + rng.below(7))
+  shift = each_mixture(random_shift(edit rng), edit rng)
+  expect_right_replay(shift, step: between((1, 7), edit rng))
 }
 
-test "so does every tick of a crowded shift, where many plans tie" (seed: u64) {
+test "every tick of a crowded shift is right, in each mixture of limits and asks" (seed: u64) {
   var rng = random.new(seed)
-  shift = crowded_shift(edit rng)
-  expect_right_replay(shift, 1 + rng.below(3))
+  shift = each_mixture(crowded.draw(edit rng), edit rng)
+  expect_right_replay(shift, step: between(each((1, 3), (4, 7)), edit rng))
 }
 
-test "so does every tick of either kind of shift, whatever the limits" (seed: u64) {
+test "every tick of a quiet shift is right, in each mixture of limits and asks" (seed: u64) {
   var rng = random.new(seed)
-  shift = if each(false, true) { crowded_shift(edit rng) } else { random_shift(edit rng) }
-  limited = with_random_limits(shift, edit rng)
-  expect_right_replay(limited, 1 + rng.below(7))
+  shift = each_mixture(quiet.draw(edit rng), edit rng)
+  expect_right_replay(shift, step: 7)
 }
 
-test "so does every tick when parties ask for cabs, with or without limits" (seed: u64) {
+test "every tick of a backlogged shift is right, in each mixture of limits and asks" (seed: u64) {
   var rng = random.new(seed)
-  var shift = if each(false, true) { crowded_shift(edit rng) } else { random_shift(edit rng) }
-  if each(false, true) { shift = with_random_limits(shift, edit rng) }
-  shift = with_random_asks(shift, edit rng)
-  expect_right_replay(shift, 1 + rng.below(7))
-}
-
-test "so does every tick of a quiet shift, where there's a choice of cabs to leave idle" (
-  seed: u64,
-) {
-  var rng = random.new(seed)
-  var shift = quiet_shift(edit rng)
-  if each(false, true) { shift = with_random_limits(shift, edit rng) }
-  if each(false, true) { shift = with_random_asks(shift, edit rng) }
-  expect_right_replay(shift, 7)
-}
-
-test "so does every tick when a queue is too long for all of it to be in the table" (seed: u64) {
-  var rng = random.new(seed)
-  var shift = backlogged_shift(edit rng)
-  if rng.chance(0.5) { shift = with_random_limits(shift, edit rng) }
-  if rng.chance(0.3) { shift = with_random_asks(shift, edit rng) }
-  expect_right_replay(shift, 3 + rng.below(5))
+  shift = each_mixture(backlogged.draw(edit rng), edit rng)
+  expect_right_replay(shift, step: between((3, 7), edit rng))
 }

@@ -1,8 +1,6 @@
 import random
 import ./dispatch { Step }
-import ./samples {
-  cab_at, call, due_time, random_shift, street, with_random_asks, with_random_limits,
-}
+import ./samples { cab_at, call, due_time, each_mixture, random_shift, street }
 import ./shift { Limits }
 
 fn report_lines(shift: Shift, shows_waits: Bool = false) -> List<Text> {
@@ -193,9 +191,7 @@ fn model_lines(shift: Shift, rides: [Ride], shows_waits: Bool) -> List<Text> {
 
 test "every word of a random shift's report is right" (seed: u64) {
   var rng = random.new(seed)
-  var shift = random_shift(edit rng)
-  if each(false, true) { shift = with_random_limits(shift, edit rng) }
-  if each(false, true) { shift = with_random_asks(shift, edit rng) }
+  shift = each_mixture(random_shift(edit rng), edit rng)
   rides = dispatch.replay(shift, Step(1 + rng.below(7)))
   shows_waits = each(false, true)
   expect text(shift, rides, shows_waits).lines().map(line => line.words().list().join(" "))

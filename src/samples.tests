@@ -33,6 +33,7 @@ pub fn street(take cabs: List<Cab>, take parties: List<Party>) -> Shift {
   shift_of(travel, cabs, parties)
 }
 
+// A small shift of any kind, even one with no cabs, or with parties that fit none.
 pub fn random_shift(edit rng: random.Rng) -> Shift {
   places = 1 + rng.below(4)
   spread = [2, 6, 30][rng.below(3)]
@@ -46,8 +47,66 @@ pub fn random_shift(edit rng: random.Rng) -> Shift {
   shift_of(travel, cabs, parties.sorted_by(party => party.called))
 }
 
+// The numbers behind a shift whose drives are so short that many plans tie. Each pair has the least
+// and the most that can be drawn.
+pub data Shape {
+  places: Size,
+  drive: (Int, Int),
+  cabs: (Int, Int),
+  parties: (Int, Int),
+  called: (Int, Int),
+  two_seat_share: F64,  // The other parties need one seat, and each cab has one or two.
+}
+
+// Eight parties call almost at once for a few cabs.
+pub const crowded = Shape {
+  places: 5,
+  drive: (0, 1),
+  cabs: (2, 4),
+  parties: (8, 8),
+  called: (0, 2),
+  two_seat_share: 0.5,
+}
+
+// There are more cabs than parties, so there's a choice of which to leave idle.
+pub const quiet = Shape { ..crowded, cabs: (6, 6), parties: (4, 4), called: (0, 0) }
+
+// Most parties are of one size, and their queue is too long for all of it to be in a tick's table.
+pub const backlogged = Shape {
+  places: 6,
+  drive: (0, 3),
+  cabs: (2, 3),
+  parties: (10, 16),
+  called: (0, 2),
+  two_seat_share: 0.2,
+}
+
+pub fn Shape.draw(self, edit rng: random.Rng) -> Shift {
+  travel =
+    List.filled_by(@places, _ => List.filled_by(@places, _ => Seconds(between(@drive, edit rng))))
+  cabs = List.filled_by(between(@cabs, edit rng), _ => cab_at(rng.below(@places), 1 + rng.below(2)))
+  parties = List.filled_by(between(@parties, edit rng), _ => {
+    called = Seconds(between(@called, edit rng))
+    seats = if rng.chance(@two_seat_share) { 2 } else { 1 }
+    call(called, rng.below(@places), rng.below(@places), seats)
+  })
+
+  shift_of(travel, cabs, parties.sorted_by(party => party.called))
+}
+
+pub fn between(range: (Int, Int), edit rng: random.Rng) -> Int {
+  (least, most) = range
+  least + rng.below(most - least + 1)
+}
+
+// Runs the test four times: on the shift as it is, with limits, with asks, and with both.
+pub fn each_mixture(take shift: Shift, edit rng: random.Rng) -> Shift {
+  limited = if each(false, true) { with_random_limits(shift, edit rng) } else { shift }
+  if each(false, true) { with_random_asks(limited, edit rng) } else { limited }
+}
+
 // Gives the shift any mix of the three kinds of limit, short enough to fall due in a random shift.
-pub fn with_random_limits(take shift: Shift, edit rng: random.Rng) -> Shift {
+fn with_random_limits(take shift: Shift, edit rng: random.Rng) -> Shift {
   spread = [1, 4, 40][rng.below(3)]
   has_limit_column = rng.chance(0.7)
   limits = Limits {
@@ -70,7 +129,7 @@ fn random_limit(spread: Int, edit rng: random.Rng) -> Seconds? {
 }
 
 // Has any share of the parties ask for a cab, whether or not it has room for them.
-pub fn with_random_asks(take shift: Shift, edit rng: random.Rng) -> Shift {
+fn with_random_asks(take shift: Shift, edit rng: random.Rng) -> Shift {
   if shift.cabs.is_empty() { return shift }
   share = rng.float()
   parties = shift.parties.map(party => {
@@ -85,34 +144,4 @@ pub fn due_time(shift: Shift, party: Party) -> Int? {
   var limits = [party.overdue_after, shift.limits.wheelchair, shift.limits.general]
   if party.wheelchairs == 0 { limits[1] = none }
   Int(party.called) + try limits.filter_map(limit => limit).first()
-}
-
-// Eight parties call almost at once for a few cabs, and every drive takes 0 or 1 second.
-pub fn crowded_shift(edit rng: random.Rng) -> Shift {
-  travel = List.filled_by(5, _ => List.filled_by(5, _ => Seconds(rng.below(2))))
-  cabs = List.filled_by(2 + rng.below(3), _ => cab_at(rng.below(5), 1 + rng.below(2)))
-  parties = List.filled_by(8, _ => {
-    call(Seconds(rng.below(3)), rng.below(5), rng.below(5), 1 + rng.below(2))
-  })
-
-  shift_of(travel, cabs, parties.sorted_by(party => party.called))
-}
-
-// Four parties call at once for six cabs, and every drive takes 0 or 1 second.
-pub fn quiet_shift(edit rng: random.Rng) -> Shift {
-  travel = List.filled_by(5, _ => List.filled_by(5, _ => Seconds(rng.below(2))))
-  cabs = List.filled_by(6, _ => cab_at(rng.below(5), 1 + rng.below(2)))
-  parties = List.filled_by(4, _ => call(0, rng.below(5), rng.below(5), 1 + rng.below(2)))
-  shift_of(travel, cabs, parties)
-}
-
-// Up to sixteen parties, most of one size, wait for two or three cabs.
-pub fn backlogged_shift(edit rng: random.Rng) -> Shift {
-  travel = List.filled_by(6, _ => List.filled_by(6, _ => Seconds(rng.below(4))))
-  cabs = List.filled_by(2 + rng.below(2), _ => cab_at(rng.below(6), 1 + rng.below(2)))
-  parties = List.filled_by(10 + rng.below(7), _ => {
-    call(Seconds(rng.below(3)), rng.below(6), rng.below(6), 1 + rng.below(5) / 4)
-  })
-
-  shift_of(travel, cabs, parties.sorted_by(party => party.called))
 }
