@@ -1,11 +1,9 @@
 import random
 import unicode
-import ./samples { random_shift }
+import ./samples { asking_header, cab_header, limit_header, random_shift, request_header }
 import ./sheet { Mistake }
 
 const travel = "from,A,B\nB,30,5\nA,0,20\n"
-const cab_header = "cab,start,seats,wheelchairs\n"
-const request_header = "party,called,pickup,destination,seats,wheelchairs\n"
 
 fn read_shift(times: Str, cabs: Str, requests: Str) -> Shift {
   table = read_travel(times)
@@ -124,8 +122,6 @@ test "mistakes in the requests" {
     == "2: a party needs at least one seat or wheelchair space"
 }
 
-const limit_header = "party,called,pickup,destination,seats,wheelchairs,overdue_after\n"
-
 test "a limit is whole seconds, and an empty cell gives none" {
   rows = "p,8:00,A,B,1,0,0\nq,8:00,A,B,1,0, \nr,8:00,A,B,1,0,4294967295\n"
   shift = read_shift(travel, cab_header, limit_header + rows)
@@ -154,7 +150,6 @@ test "mistakes in the limits" {
   panic("the limit was accepted")
 }
 
-const asking_header = "party,called,pickup,destination,seats,wheelchairs,asks_for\n"
 const two_cabs: Text = cab_header + "van,A,4,1\nZoë's car,B,4,0\n"
 
 test "a party asks for a cab by its name, and an empty cell asks for none" {

@@ -1,75 +1,94 @@
 // These tests run the real main on a simulated machine.
 import server/scenarios { CommandResult, read_file_bytes, run_command, start_command, write_file }
+import ./samples { asking_header, cab_header, limit_header, request_header }
 
-const example_cabs: [u8] = embed "../example/cabs.csv"
-const example_requests: [u8] = embed "../example/requests.csv"
-const example_travel: [u8] = embed "../example/travel.csv"
-const example_report: [u8] = embed "../example/report.txt"
-const overdue_report: [u8] = embed "../example/overdue-report.txt"
+const example_cabs: Str = embed "../example/cabs.csv"
+const example_requests: Str = embed "../example/requests.csv"
+const example_travel: Str = embed "../example/travel.csv"
+const example_report: Str = embed "../example/report.txt"
+const overdue_report: Str = embed "../example/overdue-report.txt"
 
-const request_header = "party,called,pickup,destination,seats,wheelchairs\n"
-const limit_header = "party,called,pickup,destination,seats,wheelchairs,overdue_after\n"
-const asking_header = "party,called,pickup,destination,seats,wheelchairs,asks_for\n"
+// What's in the three files. Any that a test leaves out is the example's.
+data Files {
+  cabs: Text = example_cabs,
+  requests: Text = example_requests,
+  travel: Text = example_travel,
+}
 
-fn with_example(scene: fn()) {
+// Runs the scene on a machine that has the files, under the names cabs, requests and travel.
+fn with_files(files: Files, scene: fn()) {
   scenarios.run(main, autostart: false, () => {
-    write_file("cabs", example_cabs)
-    write_file("requests", example_requests)
-    write_file("travel", example_travel)
+    write_file("cabs", files.cabs)
+    write_file("requests", files.requests)
+    write_file("travel", files.travel)
     scene()
   })
+}
+
+fn expect_result(files: Files, options: Str, wanted: CommandResult) {
+  with_files(files, () => {
+    expect run_command("cabs requests travel {options}") == wanted
+  })
+}
+
+// The report is given without its last line break.
+fn expect_report(files: Files, options: Str, report: Str) {
+  expect_result(files, options, CommandResult { stdout: "{report}\n" })
 }
 
 fn refusal(message: Str) -> CommandResult {
   CommandResult { exit_code: 2, stderr: "cabs: {message}\n" }
 }
 
-test "the example" with scenarios {
-  with_example(() => {
-    expect run_command("cabs requests travel")
-      == CommandResult { stdout: example_report.utf8_lossy() }
-  })
+fn expect_refusal(files: Files, options: Str, message: Str) {
+  expect_result(files, options, refusal(message))
 }
 
-test "the example with a limit, as README.md shows it" with scenarios {
-  with_example(() => {
-    expect run_command("cabs requests travel --overdue 300 --waits")
-      == CommandResult { stdout: overdue_report.utf8_lossy() }
-  })
+const town = "from,Centre,Market,Village\nCentre,0,300,900\nMarket,300,0,720\nVillage,900,720,0\n"
+
+const north_to_south =
+  "from,North,Centre,South\nNorth,0,600,1200\nCentre,600,0,600\nSouth,1200,600,0\n"
+
+test "README.md's first example prints the report that it shows" with scenarios {
+  expect_result(Files {}, "", CommandResult { stdout: example_report })
+}
+
+test "README.md's example with a limit prints the report that it shows" with scenarios {
+  expect_result(Files {}, "--overdue 300 --waits", CommandResult { stdout: overdue_report })
 }
 
 test "--waits adds its table between the summary and those who weren't served" with scenarios {
-  with_example(() => {
-    waits = """
-      GROUP       SERVED  OVERDUE  MEDIAN   P95      LONGEST
-      wheelchair  1       0        0:06:00  0:06:00  0:06:00
-      other       4       0        0:04:00  0:19:00  0:19:00
-      all         5       0        0:04:30  0:19:00  0:19:00
-      """
-    report = example_report.utf8_lossy().replace("Not served", "{waits}\n\nNot served")
-    expect run_command("cabs requests travel --waits") == CommandResult { stdout: report }
-  })
+  waits = """
+    GROUP       SERVED  OVERDUE  MEDIAN   P95      LONGEST
+    wheelchair  1       0        0:06:00  0:06:00  0:06:00
+    other       4       0        0:04:00  0:19:00  0:19:00
+    all         5       0        0:04:30  0:19:00  0:19:00
+    """
+  report = example_report.replace("Not served", "{waits}\n\nNot served")
+  expect_result(Files {}, "--waits", CommandResult { stdout: report })
 }
 
 test "--tick sets when cabs are sent, and a shift may run past midnight" with scenarios {
-  with_example(() => {
-    write_file("requests", request_header + "Owl,23:56,Market,Depot,0,1\n")
-    expect run_command("cabs requests travel --tick 300").stdout.lines() == [
-      "TICK      PARTY  CAB  FROM     PICKUP  AT        DROP-OFF  AT        TO PICKUP  WAITED",
-      "24:00:00  Owl    van  Station  Market  24:03:00  Depot     24:08:00  0:03:00    0:07:00",
-      "",
-      "Served 1 of 1 party.",
-      "Total time to pickups: 0:03:00",
-      "Longest wait: 0:07:00 (Owl)",
-    ]
-  })
+  requests = request_header + "Owl,23:56,Market,Depot,0,1\n"
+  report = """
+    TICK      PARTY  CAB  FROM     PICKUP  AT        DROP-OFF  AT        TO PICKUP  WAITED
+    24:00:00  Owl    van  Station  Market  24:03:00  Depot     24:08:00  0:03:00    0:07:00
+
+    Served 1 of 1 party.
+    Total time to pickups: 0:03:00
+    Longest wait: 0:07:00 (Owl)
+    """
+  expect_report(Files { requests }, "--tick 300", report)
 }
 
-test "the latest calls, the longest drives and the longest tick" with scenarios {
-  with_example(() => {
-    write_file("travel", "from,A\nA,4294967295\n")
-    write_file("cabs", "cab,start,seats,wheelchairs\nx,A,1,0\n")
-    write_file("requests", request_header + "p,1193046:28:15,A,A,1,0\nq,1193046:28:15,A,A,1,0\n")
+test "the latest calls, the longest drives and the longest tick don't overflow" with scenarios {
+  files = Files {
+    cabs: cab_header + "x,A,1,0\n",
+    requests: request_header + "p,1193046:28:15,A,A,1,0\nq,1193046:28:15,A,A,1,0\n",
+    travel: "from,A\nA,4294967295\n",
+  }
+
+  with_files(files, () => {
     expect run_command("cabs requests travel --tick 4294967295").stdout.lines()[4..] == [
       "Served 2 of 2 parties.",
       "Total time to pickups: 2386092:56:30",
@@ -78,49 +97,47 @@ test "the latest calls, the longest drives and the longest tick" with scenarios 
   })
 }
 
-test "a shift with no requests" with scenarios {
-  with_example(() => {
-    write_file("requests", request_header)
-    expect run_command("cabs requests travel")
-      == CommandResult { stdout: "Served 0 of 0 parties.\n" }
-  })
+test "a shift with no requests gets a report of one line" with scenarios {
+  expect_report(Files { requests: request_header }, "", "Served 0 of 0 parties.")
 }
 
-test "bad input is reported with its file and line, and nothing is assigned" with scenarios {
-  with_example(() => {
+test "a file that's missing, or is given in another's place, is refused" with scenarios {
+  with_files(Files {}, () => {
     expect run_command("cabs requests lost") == refusal("lost: no such file or folder")
     expect run_command("requests cabs travel") == refusal(`requests:1: there's no column "cab"`)
-    expect run_command("cabs requests travel --tick 0")
-      == refusal("--tick must be at least 1 (see --help)")
-
-    write_file("requests", request_header + "a,8:00,Depot,Market,1,0\nb,8:00,Moon,Depot,1,0\n")
-    expect run_command("cabs requests travel")
-      == refusal(`requests:3: pickup must be a place in the travel table, but is "Moon"`)
   })
 }
 
-test "so is a limit that isn't whole seconds, or is too long" with scenarios {
-  with_example(() => {
+test "a tick of no time is refused" with scenarios {
+  expect_refusal(Files {}, "--tick 0", "--tick must be at least 1 (see --help)")
+}
+
+test "a bad cell is refused with its file and line, and nothing is assigned" with scenarios {
+  requests = request_header + "a,8:00,Depot,Market,1,0\nb,8:00,Moon,Depot,1,0\n"
+  message = `requests:3: pickup must be a place in the travel table, but is "Moon"`
+  expect_refusal(Files { requests }, "", message)
+}
+
+test "a limit option that isn't whole seconds, or is too long, is refused" with scenarios {
+  with_files(Files {}, () => {
     option = each("--overdue", "--wheelchair-overdue")
     expect run_command("cabs requests travel {option} {each("-1", "4294967296")}")
       == refusal("{option} must be from 0 to 4294967295 (see --help)")
     expect run_command("cabs requests travel {option} {each("1.5", "10:00")}")
       == refusal("{option} has to be an integer (see --help)")
     expect run_command("cabs requests travel {option} 4294967295").exit_code == 0
-
-    write_file(
-      "requests",
-      limit_header + "a,8:00,Depot,Market,1,0,600\nb,8:01,Market,Depot,1,0,10:00\n",
-    )
-    expect run_command("cabs requests travel") == refusal(
-      `requests:3: overdue_after must be a whole number of seconds from 0 to 4294967295, but is "10:00"`
-    )
   })
 }
 
-test "so is a byte that isn't UTF-8, such as an accent that an old spreadsheet saved"
+test "an overdue_after cell that isn't whole seconds is refused" with scenarios {
+  requests = limit_header + "a,8:00,Depot,Market,1,0,600\nb,8:01,Market,Depot,1,0,10:00\n"
+  message = `requests:3: overdue_after must be a whole number of seconds from 0 to 4294967295, but is "10:00"`
+  expect_refusal(Files { requests }, "", message)
+}
+
+test "a byte that isn't UTF-8 is refused, such as an accent that an old spreadsheet saved"
     with scenarios {
-  with_example(() => {
+  with_files(Files {}, () => {
     good = request_header + "Zoë,8:00,Depot,Market,1,0\r\n\r\n"
     latin1_e: List<u8> = [0xe9]
     write_file("requests", concat([good, "Jos", latin1_e, ",8:00,Depot,Market,1,0\r\n"]))
@@ -130,7 +147,7 @@ test "so is a byte that isn't UTF-8, such as an accent that an old spreadsheet s
 
 test "whichever byte is damaged, a refusal names a file and a line" (which: u8, at: u8, byte: u8)
     with scenarios {
-  with_example(() => {
+  with_files(Files {}, () => {
     names = ["cabs", "requests", "travel"]
     var damaged = read_file_bytes(names[which % 3]) else panic("the example is missing")
     damaged[at % damaged.size] = byte
@@ -146,27 +163,16 @@ test "whichever byte is damaged, a refusal names a file and a line" (which: u8, 
 }
 
 test "output that's lost is reported" with scenarios {
-  with_example(() => {
+  with_files(Files {}, () => {
     process = start_command("cabs requests travel")
     process.close_output()
     expect process.wait_for_exit(1m) == 3
   })
 }
 
-fn expect_in_town(cabs: Str, requests: Str, options: Str, report: Str) {
-  scenarios.run(main, autostart: false, () => {
-    write_file("cabs", "cab,start,seats,wheelchairs\n" + cabs)
-    write_file("requests", requests)
-    write_file(
-      "travel",
-      "from,Centre,Market,Village\nCentre,0,300,900\nMarket,300,0,720\nVillage,900,720,0\n",
-    )
-    expect run_command("cabs requests travel {options}") == CommandResult { stdout: "{report}\n" }
-  })
-}
-
 test "a far-off party goes first once it's overdue" with scenarios {
-  requests = """
+  cabs = cab_header + "saloon,Centre,4,0\n"
+  requests = request_header + """
     Adams,08:00,Village,Centre,1,0
     Baker,08:00,Centre,Market,1,0
     Chen,08:04,Market,Centre,1,0
@@ -187,11 +193,12 @@ test "a far-off party goes first once it's overdue" with scenarios {
     Total time to pickups: 0:30:00
     Longest wait: 0:31:00 (Diaz)
     """
-  expect_in_town("saloon,Centre,4,0\n", request_header + requests, "--overdue 600", report)
+  expect_report(Files { cabs, requests, travel: town }, "--overdue 600", report)
 }
 
 test "an overdue party gives up the nearer cab so that more are served" with scenarios {
-  requests = """
+  cabs = cab_header + "van,Centre,3,1\nsaloon,Village,4,0\n"
+  requests = request_header + """
     Adams,07:51,Centre,Market,1,0
     Baker,07:58,Market,Village,0,1
     Chen,08:01,Centre,Market,0,1
@@ -210,16 +217,12 @@ test "an overdue party gives up the nearer cab so that more are served" with sce
     Total time to pickups: 0:52:00
     Longest wait: 0:50:00 (Diaz)
     """
-  expect_in_town(
-    "van,Centre,3,1\nsaloon,Village,4,0\n",
-    request_header + requests,
-    "--overdue 300 --tick 600",
-    report,
-  )
+  expect_report(Files { cabs, requests, travel: town }, "--overdue 300 --tick 600", report)
 }
 
 test "all three kinds of limit in one shift" with scenarios {
-  requests = """
+  cabs = cab_header + "van,Centre,3,1\n"
+  requests = limit_header + """
     Adams,07:31,Centre,Centre,0,1,
     Baker,07:45,Centre,Centre,1,0,
     Chen,07:40,Market,Centre,1,0,600
@@ -240,16 +243,16 @@ test "all three kinds of limit in one shift" with scenarios {
     Total time to pickups: 0:20:00
     Longest wait: 2:58:00 (Evans)
     """
-  expect_in_town(
-    "van,Centre,3,1\n",
-    limit_header + requests,
+  expect_report(
+    Files { cabs, requests, travel: town },
     "--overdue 300 --wheelchair-overdue 1200 --tick 1800",
     report,
   )
 }
 
 test "--waits shows what a wheelchair limit does to each group" with scenarios {
-  requests = """
+  cabs = cab_header + "van,Centre,3,1\n"
+  requests = request_header + """
     Adams,07:59,Centre,Market,1,0
     Baker,07:59,Market,Centre,2,0
     Chen,08:02:30,Village,Centre,1,1
@@ -274,15 +277,11 @@ test "--waits shows what a wheelchair limit does to each group" with scenarios {
 
     Not served: Diaz. No cab has 0 seats and 2 wheelchair spaces.
     """
-  expect_in_town(
-    "van,Centre,3,1\n",
-    request_header + requests,
-    "--wheelchair-overdue 0 --waits",
-    report,
-  )
+  expect_report(Files { cabs, requests, travel: town }, "--wheelchair-overdue 0 --waits", report)
 }
 
 test "one party's own limit takes it past eleven earlier ones" with scenarios {
+  cabs = cab_header + "saloon,Centre,4,0\n"
   var requests: Text = limit_header
   for number in 1..=22 {
     requests.add("P{number},08:00,Centre,Centre,1,0,{if number == 22 { "600" } else { "" }}\n")
@@ -308,21 +307,13 @@ test "one party's own limit takes it past eleven earlier ones" with scenarios {
     other       22      1        0:10:00  0:20:00  0:21:00
     all         22      1        0:10:00  0:20:00  0:21:00
     """
-  expect_in_town("saloon,Centre,4,0\n", requests, "--waits", "{report}\n{below}")
+  expect_report(Files { cabs, requests, travel: town }, "--waits", "{report}\n{below}")
 }
 
-fn expect_with_asks(cabs: Str, requests: Str, report: Str, options: Str = "") {
-  with_example(() => {
-    write_file("cabs", "cab,start,seats,wheelchairs\n" + cabs)
-    write_file("requests", asking_header + requests)
-    expect run_command("cabs requests travel {options}") == CommandResult { stdout: "{report}\n" }
-  })
-}
-
-const saloon_and_van = "saloon,Depot,4,0\nvan,Station,3,1\n"
+const saloon_and_van: Text = cab_header + "saloon,Depot,4,0\nvan,Station,3,1\n"
 
 test "a party gets the cab that it asks for, though another is nearer" with scenarios {
-  requests = "Adams,08:00,Station,Market,2,0, saloon \n"
+  requests = asking_header + "Adams,08:00,Station,Market,2,0, saloon \n"
   report = """
     TICK      PARTY  CAB     FROM   PICKUP   AT        DROP-OFF  AT        TO PICKUP  WAITED
     08:00:00  Adams  saloon  Depot  Station  08:04:00  Market    08:07:00  0:04:00    0:04:00
@@ -331,11 +322,11 @@ test "a party gets the cab that it asks for, though another is nearer" with scen
     Total time to pickups: 0:04:00
     Longest wait: 0:04:00 (Adams)
     """
-  expect_with_asks(saloon_and_van, requests, report)
+  expect_report(Files { cabs: saloon_and_van, requests }, "", report)
 }
 
 test "several parties may wait for the same cab" with scenarios {
-  requests = """
+  requests = asking_header + """
     Adams,08:00,Station,Hospital,1,0,
     Baker,08:01,Depot,Market,1,0,van
     Chen,08:02,Hospital,Station,1,1,van
@@ -350,11 +341,11 @@ test "several parties may wait for the same cab" with scenarios {
     Total time to pickups: 0:04:00
     Longest wait: 0:16:00 (Baker)
     """
-  expect_with_asks(saloon_and_van, requests, report)
+  expect_report(Files { cabs: saloon_and_van, requests }, "", report)
 }
 
 test "a party gives up the nearer cab so that one who asked for it is served too" with scenarios {
-  requests = """
+  requests = asking_header + """
     Adams,08:00,Station,Market,1,0,
     Baker,08:00,Depot,Hospital,2,0,van
     """
@@ -367,11 +358,12 @@ test "a party gives up the nearer cab so that one who asked for it is served too
     Total time to pickups: 0:08:00
     Longest wait: 0:04:00 (Adams)
     """
-  expect_with_asks(saloon_and_van, requests, report)
+  expect_report(Files { cabs: saloon_and_van, requests }, "", report)
 }
 
 test "the cab that was asked for may go to somebody else first" with scenarios {
-  requests = """
+  cabs = cab_header + "saloon,Depot,4,0\n"
+  requests = asking_header + """
     Adams,07:59:30,Market,Station,1,0,saloon
     Baker,08:00,Depot,Station,1,0,
     """
@@ -384,11 +376,11 @@ test "the cab that was asked for may go to somebody else first" with scenarios {
     Total time to pickups: 0:03:00
     Longest wait: 0:07:30 (Adams)
     """
-  expect_with_asks("saloon,Depot,4,0\n", requests, report)
+  expect_report(Files { cabs, requests }, "", report)
 }
 
 test "an overdue party still waits for the cab that it asked for" with scenarios {
-  requests = """
+  requests = asking_header + """
     Adams,08:00,Station,Airport,1,0,
     Baker,08:01,Depot,Market,1,0,van
     Chen,08:15,Depot,Airport,1,0,
@@ -410,11 +402,11 @@ test "an overdue party still waits for the cab that it asked for" with scenarios
     other       4       2        0:00:00  0:47:00  0:47:00
     all         4       2        0:00:00  0:47:00  0:47:00
     """
-  expect_with_asks(saloon_and_van, requests, report, "--overdue 120 --waits")
+  expect_report(Files { cabs: saloon_and_van, requests }, "--overdue 120 --waits", report)
 }
 
 test "empty cells ask for no cab" with scenarios {
-  requests = """
+  requests = asking_header + """
     Adams,08:00,Station,Market,1,0,
     Baker,08:00,Depot,Hospital,2,0,
     """
@@ -427,16 +419,14 @@ test "empty cells ask for no cab" with scenarios {
     Total time to pickups: 0:00:00
     Longest wait: 0:00:00 (Adams)
     """
-  expect_with_asks(saloon_and_van, requests, report)
+  expect_report(Files { cabs: saloon_and_van, requests }, "", report)
 }
 
 test "asking for a cab that isn't in the fleet is refused" with scenarios {
-  with_example(() => {
-    rows = "Adams,08:00,Station,Market,1,0,van\nBaker,08:00,Depot,Hospital,2,0,Saloon\n"
-    write_file("requests", asking_header + rows)
-    expect run_command("cabs requests travel")
-      == refusal(`requests:3: asks_for must be a cab in the cabs file, but is "Saloon"`)
-  })
+  requests =
+    asking_header + "Adams,08:00,Station,Market,1,0,van\nBaker,08:00,Depot,Hospital,2,0,Saloon\n"
+  message = `requests:3: asks_for must be a cab in the cabs file, but is "Saloon"`
+  expect_refusal(Files { requests }, "", message)
 }
 
 const line_break = "a cell has a line break in it, or a stray quote such as a ditto mark"
@@ -455,29 +445,22 @@ test "ditto marks are refused, and don't swallow a request or a cab" with scenar
     blue,Depot,4,0,"
     van,Depot,4,1,"
     """
-  (file, text) = each(("requests", requests), ("cabs", cabs))
-  with_example(() => {
-    write_file(file, "{text}\n")
-    expect run_command("cabs requests travel") == refusal("{file}:3: {line_break}")
-  })
+  expect_refusal(Files { requests: "{requests}\n" }, "", "requests:3: {line_break}")
+  expect_refusal(Files { cabs: "{cabs}\n" }, "", "cabs:3: {line_break}")
 }
 
-test "so is a line break in the travel table, even in its corner" with scenarios {
-  with_example(() => {
-    write_file("travel", example_travel.utf8_lossy().replace("from", "\"to\nfrom\""))
-    expect run_command("cabs requests travel") == refusal("travel:1: {line_break}")
-  })
+test "a line break in the travel table is refused, even in its corner" with scenarios {
+  travel = example_travel.replace("from", "\"to\nfrom\"")
+  expect_refusal(Files { travel }, "", "travel:1: {line_break}")
 }
 
 test "a heading that's slightly off is refused, with the right spelling" with scenarios {
   (heading, title, cell) =
     each(("Asks For", "asks_for", "van"), ("overdue_after\u{200b}", "overdue_after", "0"))
-  with_example(() => {
-    write_file("requests", "{request_header.trim()},{heading}\nAnn,08:00,Depot,Market,1,0,{cell}\n")
-    expect run_command("cabs requests travel") == refusal(
-      "requests:1: the heading of column 7 must be exactly \"{title}\", with no invisible characters"
-    )
-  })
+  requests = "{request_header.trim()},{heading}\nAnn,08:00,Depot,Market,1,0,{cell}\n"
+  message =
+    "requests:1: the heading of column 7 must be exactly \"{title}\", with no invisible characters"
+  expect_refusal(Files { requests }, "", message)
 }
 
 test "the report says who didn't fit in the cab that they asked for" with scenarios {
@@ -495,15 +478,11 @@ test "the report says who didn't fit in the cab that they asked for" with scenar
 
     Not as asked: Ann. There isn't room in saloon.
     """
-  with_example(() => {
-    write_file("cabs", "cab,start,seats,wheelchairs\n" + saloon_and_van)
-    write_file("requests", requests)
-    expect run_command("cabs requests travel") == CommandResult { stdout: "{report}\n" }
-  })
+  expect_report(Files { cabs: saloon_and_van, requests }, "", report)
 }
 
 test "they come last, in order of call, and don't include a party that fits no cab" with scenarios {
-  requests = """
+  requests = asking_header + """
     Ann,08:01,Depot,Market,1,1,saloon
     Bob,08:00,Station,Hospital,4,0,van
     Cy,08:00,Depot,Airport,9,0,van
@@ -529,26 +508,13 @@ test "they come last, in order of call, and don't include a party that fits no c
     Not as asked: Bob. There isn't room in van.
     Not as asked: Ann. There isn't room in saloon.
     """
-  expect_with_asks(saloon_and_van, requests, report, "--waits")
-}
-
-fn expect_from_north_to_south(cabs: Str, requests: Str, options: Str, report: Str) {
-  scenarios.run(main, autostart: false, () => {
-    write_file("cabs", "cab,start,seats,wheelchairs\n" + cabs)
-    write_file("requests", requests)
-    write_file(
-      "travel",
-      "from,North,Centre,South\nNorth,0,600,1200\nCentre,600,0,600\nSouth,1200,600,0\n",
-    )
-    expect run_command("cabs requests travel {options}") == CommandResult { stdout: "{report}\n" }
-  })
+  expect_report(Files { cabs: saloon_and_van, requests }, "--waits", report)
 }
 
 test "the van that's listed last stays idle in a tie, even if that takes a chain of swaps"
     with scenarios {
-  cabs = "red,North,4,0\nblue,South,4,0\nvan,North,4,1\n"
-  requests = """
-    party,called,pickup,destination,seats,wheelchairs
+  cabs = cab_header + "red,North,4,0\nblue,South,4,0\nvan,North,4,1\n"
+  requests = request_header + """
     Ann,08:00,Centre,South,1,0
     Bob,08:00,North,South,1,0
     Cy,08:01,North,Centre,0,1
@@ -563,13 +529,12 @@ test "the van that's listed last stays idle in a tie, even if that takes a chain
     Total time to pickups: 0:10:00
     Longest wait: 0:10:00 (Ann)
     """
-  expect_from_north_to_south(cabs, requests, "", report)
+  expect_report(Files { cabs, requests, travel: north_to_south }, "", report)
 }
 
 test "so it does with limits and asks" with scenarios {
-  cabs = "red,North,4,0\nblue,South,4,0\nvan,North,4,1\nminibus,South,8,0\n"
-  requests = """
-    party,called,pickup,destination,seats,wheelchairs,asks_for
+  cabs = cab_header + "red,North,4,0\nblue,South,4,0\nvan,North,4,1\nminibus,South,8,0\n"
+  requests = asking_header + """
     Ann,08:00,Centre,South,1,0,
     Bob,08:00,North,South,1,0,
     Di,08:00,South,Centre,1,0,minibus
@@ -586,5 +551,5 @@ test "so it does with limits and asks" with scenarios {
     Total time to pickups: 0:10:00
     Longest wait: 0:10:00 (Ann)
     """
-  expect_from_north_to_south(cabs, requests, "--overdue 0", report)
+  expect_report(Files { cabs, requests, travel: north_to_south }, "--overdue 0", report)
 }

@@ -1,6 +1,11 @@
-// Shifts for the tests of the replay and the report.
+// The shifts and the files' headers that the tests share.
 import random
 import ./shift { Cab, Limits, Party, Place, Seconds, Shift }
+
+pub const cab_header = "cab,start,seats,wheelchairs\n"
+pub const request_header = "party,called,pickup,destination,seats,wheelchairs\n"
+pub const limit_header = "party,called,pickup,destination,seats,wheelchairs,overdue_after\n"
+pub const asking_header = "party,called,pickup,destination,seats,wheelchairs,asks_for\n"
 
 pub fn cab_at(start: Place, seats: Size = 4, wheelchairs: Size = 0) -> Cab {
   Cab { name: "", start, seats, wheelchairs }
