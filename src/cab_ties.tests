@@ -9,7 +9,7 @@ test "the last cab is spared, however many parties have to move" {
   expect cabs_for([[0, none, 0, none], [0, 0, none, none], [none, 0, none, 0]]) == [2, 0, 1]
 }
 
-test "one party goes farther if another saves as much, but not if the total grows" {
+test "a cab is spared if one party saves what another loses, but not if the total grows" {
   expect cabs_for([[1, 3, 9], [2, 9, 4]]) == [1, 0]
   expect cabs_for([[1, 4, 9], [2, 9, 4]]) == [0, 2]
 }

@@ -2,7 +2,7 @@ import ./hungarian
 
 fn plan_of(pairs: [(Size, Size)]) -> List<Pair> { pairs.map(((party, cab)) => Pair { party, cab }) }
 
-test "the best plan's prices pass it, and no other plan" {
+test "the best plan's prices pass that plan, and no other" {
   costs = Costs { cab_count: 2, rows: [[1, 2], [2, 9], [none, 7]] }
   (_, prices) = hungarian.search(costs)
   expect shows_best(costs, plan_of([(0, 1), (1, 0)]), prices)

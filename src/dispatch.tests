@@ -86,7 +86,7 @@ test "a party waits for its cab while another stands idle, even if it's overdue"
     == [(0, 0, 0), (60, 2, 1), (420, 1, 0)]
 }
 
-test "asking doesn't even win a tie" {
+test "asking for a cab doesn't even win a tie for it" {
   expect on_street([cab_at(0)], [call(0, 0, 0), asking(0, call(0, 0, 0))])
     == [(0, 0, 0), (60, 1, 0)]
 }

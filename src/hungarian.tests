@@ -41,7 +41,7 @@ test "of equally near idle cabs, the first is sent" {
 }
 
 // Other answers would be as good, but they'd change the replay of a dispatcher's old files.
-test "the remaining ties go to the first chain of swaps that's found" {
+test "a tie over who gets which cab goes to the first chain of swaps that's found" {
   // An idle cab comes before a swap.
   expect found_by_search([[0, 0, 0], [0, 1, 0]]) == [(0, 0), (1, 2)]
   expect found_by_search([[0, 1], [0, 1]]) == [(0, 0), (1, 1)]  // A swap has to gain something.

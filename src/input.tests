@@ -91,7 +91,7 @@ test "a random shift reads back, in any order of rows and columns" (seed: u64) {
   })
 }
 
-test "mistakes in the travel table" {
+test "each mistake in the travel table is refused with its line and message" {
   expect mistake_in(",A,A\n") == `1: "A" is listed twice`
   expect mistake_in(",A,\n") == "1: a name is missing"
   expect mistake_in(",A,B\nA,0,1\n") == `1: "B" has no row`
@@ -104,7 +104,7 @@ test "mistakes in the travel table" {
       + "but is \"{cell}\""
 }
 
-test "mistakes in the cabs" {
+test "each mistake in the cabs file is refused with its line and message" {
   expect mistake_in(cabs: "x,A,4,0\nx,B,4,0") == `3: "x" is listed twice`
   expect mistake_in(cabs: "x\u{1b},A,4,0") == "2: a name has a control character in it"
   expect mistake_in(cabs: "x,a,4,0") == `2: start must be a place in the travel table, but is "a"`
@@ -112,7 +112,7 @@ test "mistakes in the cabs" {
   expect mistake_in(cabs: "x,A,4,") == `2: wheelchairs must be a count such as 0 or 4, but is ""`
 }
 
-test "mistakes in the requests" {
+test "each mistake in the requests file is refused with its line and message" {
   expect mistake_in(requests: "p,8:00,A,B,1,0\np,9:00,A,B,1,0") == `3: "p" is listed twice`
   expect mistake_in(requests: "p,8,A,B,1,0")
     == `2: called must be a time such as 08:05 or 08:05:30, but is "8"`
@@ -133,7 +133,7 @@ test "the column of limits is noticed even if it's empty" {
   expect not read_shift(travel, cab_header, request_header + "p,8:00,A,B,1,0\n").has_limit_column
 }
 
-test "mistakes in the limits" {
+test "a second overdue_after column, or a cell that isn't whole seconds, is refused" {
   expect read_shift(travel, cab_header, "overdue_after," + limit_header) fails Mistake {
     line: 1,
     message: `there's more than one column "overdue_after"`,
@@ -159,7 +159,7 @@ test "a party asks for a cab by its name, and an empty cell asks for none" {
   expect shift.parties.map(party => party.asks_for) == [1, none, 0, 0]
 }
 
-test "mistakes in the cabs that are asked for" {
+test "a second asks_for column, or a name that isn't exactly a cab's, is refused" {
   expect read_shift(travel, two_cabs, "asks_for," + asking_header) fails Mistake {
     line: 1,
     message: `there's more than one column "asks_for"`,
@@ -204,7 +204,7 @@ test "a disguised heading is refused, even beside the right one" (seed: u64) {
   panic("the heading was accepted")
 }
 
-test "with a letter or a digit more or less, it's some other column, and is skipped" (seed: u64) {
+test "a heading that's a letter or a digit off an optional column's is skipped" (seed: u64) {
   var rng = random.new(seed)
   title = each("asks_for_receipt", "asks_for2", "tasks_for", "ask_for", "overdue", "")
   requests = "{disguised(title, edit rng)},{request_header}van,p,8:00,A,B,1,0\n"
@@ -212,7 +212,7 @@ test "with a letter or a digit more or less, it's some other column, and is skip
     == read_shift(travel, two_cabs, request_header + "p,8:00,A,B,1,0\n")
 }
 
-test "the cabs file may have such a heading" {
+test "a heading that's nearly asks_for is skipped in the cabs file" {
   expect read_shift(travel, "Asks For,{cab_header}x,van,A,4,1\n", request_header).cabs.size == 1
 }
 

@@ -133,7 +133,8 @@ test "the report says who didn't fit in the cab that they asked for" with scenar
   expect_report(Files { cabs: saloon_and_van, requests }, "", report)
 }
 
-test "those not as asked come last, by call, and without a party that fits no cab" with scenarios {
+test "the Not as asked lines come last, by call, and leave out a party that fits no cab"
+    with scenarios {
   requests = asking_header + """
     Ann,08:01,Depot,Market,1,1,saloon
     Bob,08:00,Station,Hospital,4,0,van

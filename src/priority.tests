@@ -19,6 +19,6 @@ test "rank doesn't decide who gets the nearest cab" {
   expect best_pairs([[1, 2], [2, 9]], [0, 1]) == [(0, 1), (1, 0)]
 }
 
-test "among the others, the nearest is served, and then the earliest" {
+test "of the parties that aren't overdue, the nearest is served, and then the earliest" {
   expect best_pairs([[6, 6], [5, 5], [5, 5], [9, 9]], [3]).map(pair => pair.0) == [1, 3]
 }

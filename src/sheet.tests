@@ -6,13 +6,13 @@ test "a spreadsheet's marks, blank rows and spaces are dropped" {
   expect sheet.column("b").at == 1
 }
 
-test "spaces around quotes are dropped too" {
+test "spaces around a cell's quotes are dropped" {
   sheet = Sheet.read("\u{feff} \"a\", b\n\"Smith, J\" , \"Town \"\"Hall\"\"\"\t\r\n")
   expect sheet.header.cells == ["a", "b"]
   expect sheet.rows == [Row { line: 2, cells: ["Smith, J", `Town "Hall"`] }]
 }
 
-test "so are spaces that aren't ASCII, such as the no-break space of a web page" {
+test "spaces that aren't ASCII are dropped, such as the no-break space of a web page" {
   space = each("\u{a0}", "\u{202f}", "\u{3000}")
   sheet = Sheet.read("a,b\n{space},{space}\n{space}x{space}y{space},{space}\n")
   expect sheet.rows == [Row { line: 3, cells: ["x{space}y", ""] }]
