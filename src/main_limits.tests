@@ -144,3 +144,52 @@ test "one party's own limit takes it past eleven earlier ones" with scenarios {
     """
   expect_report(Files { cabs, requests, travel: town }, "--waits", "{report}\n{below}")
 }
+
+test "an empty overdue_after column adds OVERDUE, and makes nobody overdue" with scenarios {
+  cabs = cab_header + "red,Depot,4,0\n"
+  requests = limit_header + "Ann,08:00,Depot,Depot,1,0,\nBob,08:00,Depot,Market,1,0,\n"
+  report = """
+    TICK      PARTY  CAB  FROM   PICKUP  AT        DROP-OFF  AT        TO PICKUP  WAITED   OVERDUE
+    08:00:00  Ann    red  Depot  Depot   08:00:00  Depot     08:00:00  0:00:00    0:00:00  -
+    08:01:00  Bob    red  Depot  Depot   08:01:00  Market    08:06:00  0:00:00    0:01:00  -
+
+    Served 2 of 2 parties.
+    Total time to pickups: 0:00:00
+    Longest wait: 0:01:00 (Bob)
+    """
+  expect_report(Files { cabs, requests }, "", report)
+}
+
+test "limits, asks and a wheelchair are all respected in one queue" with scenarios {
+  cabs = cab_header + "red,Depot,4,0\nblue,Market,4,0\nvan,Hospital,1,1\n"
+  requests = """
+    party,called,pickup,destination,seats,wheelchairs,overdue_after,asks_for
+    Ann,07:51,Hospital,Depot,1,0,,
+    Bob,07:52,Airport,Market,1,0,0,
+    Cy,07:53,Market,Station,1,0,,red
+    Di,07:54,Station,Hospital,1,1,,
+    Ed,07:55,Depot,Market,1,0,,red
+    Flo,07:56,Market,Depot,2,0,,
+    Gus,07:57,Station,Depot,1,0,,
+    """
+  report = """
+    TICK      PARTY  CAB   FROM      PICKUP    AT        DROP-OFF  AT        TO PICKUP  WAITED   OVERDUE
+    08:00:00  Ann    van   Hospital  Hospital  08:00:00  Depot     08:07:00  0:00:00    0:09:00  -
+    08:00:00  Bob    blue  Market    Airport   08:20:00  Market    08:41:00  0:20:00    0:28:00  0:08:00
+    08:00:00  Ed     red   Depot     Depot     08:00:00  Market    08:05:00  0:00:00    0:05:00  -
+    08:10:00  Cy     red   Market    Market    08:10:00  Station   08:13:20  0:00:00    0:17:00  -
+    08:10:00  Di     van   Depot     Station   08:14:00  Hospital  08:20:00  0:04:00    0:20:00  -
+    08:20:00  Flo    red   Station   Market    08:23:00  Depot     08:28:00  0:03:00    0:27:00  -
+    08:20:00  Gus    van   Hospital  Station   08:26:30  Depot     08:30:30  0:06:30    0:29:30  -
+
+    Served 7 of 7 parties.
+    Total time to pickups: 0:33:30
+    Longest wait: 0:29:30 (Gus)
+
+    GROUP       SERVED  OVERDUE  MEDIAN   P95      LONGEST
+    wheelchair  1       0        0:20:00  0:20:00  0:20:00
+    other       6       1        0:17:00  0:29:30  0:29:30
+    all         7       1        0:20:00  0:29:30  0:29:30
+    """
+  expect_report(Files { cabs, requests }, "--tick 600 --overdue 1500 --waits", report)
+}

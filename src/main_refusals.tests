@@ -1,7 +1,7 @@
 // The command lines and the files that the command refuses.
 import server/scenarios { read_file_bytes, run_command, write_file }
 import ./main { Files, example_travel, expect_refusal, refusal, with_files }
-import ./samples { asking_header, limit_header, request_header }
+import ./samples { asking_header, cab_header, limit_header, request_header }
 
 test "a file that's missing, or is given in another's place, is refused" with scenarios {
   with_files(Files {}, () => {
@@ -29,6 +29,14 @@ test "a bad cell is refused with its file and line, and nothing is assigned" wit
   requests = request_header + "a,8:00,Depot,Market,1,0\nb,8:00,Moon,Depot,1,0\n"
   message = `requests:3: pickup must be a place in the travel table, but is "Moon"`
   expect_refusal(Files { requests }, "", message)
+}
+
+test "if all three files have mistakes, just the travel table's is reported" with scenarios {
+  cabs = cab_header + "red,Moon,4,0\n"
+  requests = request_header + "Ann,8,Depot,Market,1,0\n"
+  travel = "from,Depot,Market\nDepot,0,300\nMarket,,0\n"
+  message = `travel:3: the time from "Market" to "Depot" must be a whole number of seconds from 0 to 4294967295, but is ""`
+  expect_refusal(Files { cabs, requests, travel }, "", message)
 }
 
 test "an overdue_after cell that isn't whole seconds is refused" with scenarios {

@@ -48,3 +48,18 @@ test "the van that's listed last stays idle in a tie, even with limits and asks"
     """
   expect_report(Files { cabs, requests, travel: north_to_south }, "--overdue 0", report)
 }
+
+test "parties that are alike get cabs that are alike in the order of the files" with scenarios {
+  cabs = cab_header + "red,Depot,4,0\nblue,Depot,4,0\nvan,Depot,4,1\n"
+  requests = request_header + "Ann,08:00,Station,Market,1,0\nBob,08:00,Station,Hospital,1,0\n"
+  report = """
+    TICK      PARTY  CAB   FROM   PICKUP   AT        DROP-OFF  AT        TO PICKUP  WAITED
+    08:00:00  Ann    red   Depot  Station  08:04:00  Market    08:07:00  0:04:00    0:04:00
+    08:00:00  Bob    blue  Depot  Station  08:04:00  Hospital  08:10:00  0:04:00    0:04:00
+
+    Served 2 of 2 parties.
+    Total time to pickups: 0:08:00
+    Longest wait: 0:04:00 (Ann)
+    """
+  expect_report(Files { cabs, requests }, "", report)
+}
