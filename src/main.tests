@@ -8,6 +8,8 @@ const example_requests: Str = embed "../example/requests.csv"
 pub const example_travel: Str = embed "../example/travel.csv"
 const example_report: Str = embed "../example/report.txt"
 const overdue_report: Str = embed "../example/overdue-report.txt"
+const asking_requests: Str = embed "../example/asking-requests.csv"
+const asking_report: Str = embed "../example/asking-report.txt"
 
 // What's in the three files. Any that a test leaves out is the example's.
 pub data Files {
@@ -51,6 +53,10 @@ test "README.md's first example prints the report that it shows" with scenarios 
 
 test "README.md's example with a limit prints the report that it shows" with scenarios {
   expect_result(Files {}, "--overdue 300 --waits", CommandResult { stdout: overdue_report })
+}
+
+test "README.md's example with asks prints the report that it shows" with scenarios {
+  expect_result(Files { requests: asking_requests }, "", CommandResult { stdout: asking_report })
 }
 
 test "--waits adds its table between the summary and those who weren't served" with scenarios {
