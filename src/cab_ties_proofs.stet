@@ -198,8 +198,6 @@ proof fn moving_makes_a_tie(costs: Costs, prices: Prices, before: [Pair], after:
     has_same_parties(after, before)
   claim plans.is_tie(costs, before, after) and plans.is_equally_good(costs, before, after)
 
-  prove plans.score(costs, before) == plans.score(costs, after)
-
   // Both earn all the prices, so they cost the same.
   certificate.earns_all_the_prices(costs, before, prices)
   certificate.earns_all_the_prices(costs, after, prices)

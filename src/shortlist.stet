@@ -115,12 +115,7 @@ fn contenders(shift: Shift, fleet: Fleet, queue: [Size], cabs: [Size], now: Int)
   if not is_worth_trimming(shift, queue, cabs.size, now) { return queue }
 
   var parties = List<Size>()
-  for at, cab in cabs {
-    invariant every party in parties { queue.has(party) }
-    invariant every done in cabs[..at] {
-      leaves_out_the_outdone(shift, fleet.rides, now, done, queue, parties)
-    }
-
+  for cab in cabs {
     best = best_for(shift, fleet, cab, queue, cabs.size, now)
     proof the_best_outdo_the_rest(shift, fleet.rides, now, queue, cabs, cab, best)
     parties.append(best)

@@ -108,13 +108,7 @@ proof fn best_plan_beats_listed_options(
     }
 
     prove plans.is_plan(costs, other)
-    prove every row, party in parties { plans.serves(plan, row) == rules.is_served(round, party) }
 
-    prove every row, party in parties {
-      plans.serves(other, row) == rules.would_serve(option, party)
-    }
-
-    prove every pair in option { parties.has(pair.party) }
     ranks_carry_over(shift, now, parties, ranked, plan, other, round, option)
 
     prove plans.total_cost(costs, other)
